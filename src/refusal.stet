@@ -1,0 +1,15 @@
+// Why a command won't go on. Each case holds the details, worded for the user.
+pub type Refusal =
+  | damaged(Text)      // The tag breaks the format's rules.
+  | unsupported(Text)  // The tag uses a part of the format that's left out.
+  | unsafe(Text)       // The tag can be read, but rewriting it would break something.
+  | bad_edit(Text)     // The edit makes no sense for this tag.
+
+pub fn Refusal.message(self) -> Text {
+  match self {
+    :damaged(why) => "the tag is damaged: {why}"
+    :unsupported(why) => "not supported: {why}"
+    :unsafe(why) => "can't be rewritten safely: {why}"
+    :bad_edit(why) => why
+  }
+}
