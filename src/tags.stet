@@ -1,0 +1,130 @@
+// The tag as a whole: a header, perhaps an extended header, frames, padding and perhaps a footer.
+import ./frames { Frame }
+import ./refusal { Refusal }
+import ./sizes { StoredSize, Version }
+
+pub const header_size = 10
+
+const unsynchronised_flag: u8 = 0x80
+const extended_header_flag: u8 = 0x40
+const footer_flag: u8 = 0x10
+
+// A tag that has to grow gets this much padding, so that the next few edits needn't move the audio.
+const spare_room = 1024
+
+// `size` counts what lies between the header and the footer.
+pub data Header { version: Version, revision: u8, flags: u8, size: StoredSize }
+
+// `extended` is the whole extended header, or empty. `audio_start` is where the tag ends.
+pub data Tag { header: Header, extended: List<u8>, frames: List<Frame>, audio_start: Size }
+
+fn Header.has(self, flag: u8) -> Bool { (@flags & flag) != 0 }
+
+// The number of bytes that the whole tag takes up.
+pub fn Header.tag_size(self) -> Size {
+  header_size + @size + if @has(footer_flag) { header_size } else { 0 }
+}
+
+// The footer repeats the header, with "3DI" as its marker in place of "ID3".
+fn Header.bytes(self, marker: [u8]) -> List<u8> {
+  var out = copy marker
+  out.extend([@version.major, @revision, @flags])
+  out.extend(sizes.write_synchsafe(@size))
+  out
+}
+
+// Returns none if the file doesn't start with a tag.
+pub fn read_header(file: [u8]) -> Header? {
+  if not file.starts_with("ID3") { return none }
+  if file.size < header_size {
+    fail Refusal.damaged("the file ends inside the tag's header")
+  }
+
+  version: Version = match file[3] {
+    3 => :v2_3
+    4 => :v2_4
+    else => fail Refusal.unsupported("the tag is ID3v2.{file[3]}, and not 2.3 or 2.4")
+  }
+
+  flags = file[5]
+  undefined_flags: u8 = if version == :v2_3 { 0x1f } else { 0x0f }
+  if (flags & undefined_flags) != 0 {
+    fail Refusal.unsupported("the tag has a flag that {version.title} doesn't define")
+  }
+
+  size = sizes.read_synchsafe(file[6..10])
+    else fail Refusal.damaged("the tag's size isn't in seven bits per byte")
+  Header { version, revision: file[4], flags, size }
+}
+
+// Reads the tag at the start of `file`, which needn't go on past the tag.
+pub fn read(file: [u8]) -> Tag? {
+  header = try read_header(file)
+  audio_start = header.tag_size()
+  if audio_start > file.size {
+    fail Refusal.damaged("it needs {audio_start} bytes, but the file has {file.size}")
+  }
+
+  body_end = header_size + header.size
+  if header.has(footer_flag) and file[body_end..audio_start] != header.bytes("3DI") {
+    fail Refusal.damaged("its footer doesn't match its header")
+  }
+
+  if header.has(unsynchronised_flag) { fail Refusal.unsupported("the tag is unsynchronised") }
+
+  body = file[header_size..body_end]
+  frames_start = if header.has(extended_header_flag) {
+    extended_size(header.version, body)
+  } else {
+    0
+  }
+
+  run = frames.read(header.version, body[frames_start..], "the tag")
+  Tag { header, extended: body[..frames_start], frames: run.frames, audio_start }
+}
+
+// In 2.3, an extended header's size leaves out its own four bytes. In 2.4, it includes them.
+fn extended_size(version: Version, body: [u8]) -> Size {
+  claim if succeeds { result <= body.size }
+
+  if body.size >= 4 and version.read_frame_size(body[..4]) is some(declared) {
+    size = if version == :v2_3 { declared + 4 } else { declared }
+    if declared >= 6 and size <= body.size { return size }
+  }
+
+  fail Refusal.damaged("its extended header has an impossible size")
+}
+
+// Returns the bytes of a tag like this one that holds `contents`, which are whole frames.
+pub fn Tag.write(self, contents: [u8]) -> List<u8> {
+  used = StoredSize.of(@extended.size + contents.size) else fail frames.too_large()
+  size = if @header.has(footer_flag) {
+    used  // The standard allows no padding before a footer.
+  } else if used <= @header.size {
+    @header.size
+  } else {
+    min(used + spare_room, sizes.max_size)
+  }
+
+  header = Header { ..@header, size }
+  var out = header.bytes("ID3")
+  out.extend(@updated_extended(size - used))
+  out.extend(contents)
+  out.grow_by(size - used, 0)
+  if header.has(footer_flag) { out.extend(header.bytes("3DI")) }
+  out
+}
+
+// Refuses an extended header that says anything about the frames, since an edit could falsify it.
+fn Tag.updated_extended(self, padding: StoredSize) -> List<u8> {
+  claim if succeeds { result.size == @extended.size }
+
+  match (@header.version, @extended[..]) {
+    (_, []) => []
+    // No flags, and then the size of the padding.
+    (:v2_3, [0, 0, 0, 6, 0, 0, _, _, _, _]) => concat([@extended[..6], u32(padding).be_bytes()])
+    // One byte of flags, with none set or just "this tag is an update".
+    (:v2_4, [0, 0, 0, 6, 1, 0] | [0, 0, 0, 7, 1, 0x40, 0]) => @extended
+    else => fail Refusal.unsafe("the extended header has a CRC, restrictions or unknown fields")
+  }
+}
