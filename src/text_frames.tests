@@ -1,0 +1,41 @@
+test "each encoding is read, with or without a terminator" {
+  version = each(Version.all)
+  expect decode(version, [0, 'n', 0xe9]) == "né"
+  expect decode(version, [0, 'n', 0xe9, 0]) == "né"
+  expect decode(version, [1, 0xff, 0xfe, 'n', 0, 0xe9, 0, 0, 0]) == "né"
+  expect decode(version, [1, 0xfe, 0xff, 0, 'n', 0, 0xe9]) == "né"
+  expect decode(version, [2, 0xd8, 0x3c, 0xdf, 0x99]) == "🎙"
+  expect decode(version, [3, 'n', 0xc3, 0xa9, 0]) == "né"
+  expect decode(version, [1, 0, 0]) == ""
+}
+
+test "a zero ends the text in 2.3, and separates values in 2.4" {
+  expect decode(:v2_3, [0, 'a', 0, 'b']) == "a"
+  expect decode(:v2_4, [0, 'a', 0, 'b']) == "a / b"
+  expect decode(:v2_4, [1, 0xff, 0xfe, 'a', 0, 0, 0, 0xfe, 0xff, 0, 'b']) == "a / b"
+}
+
+test "invalid text is refused" {
+  version = each(Version.all)
+  expect decode(version, []) is none
+  expect decode(version, [4, 'a']) is none
+  expect decode(version, [3, 0xe9]) is none
+  expect decode(version, [1, 'a', 0]) is none
+  expect decode(version, [2, 0, 'a', 0]) is none
+  expect decode(version, [2, 0xd8, 0x3c]) is none
+}
+
+test "only the version's own encodings are written" {
+  expect encode(:v2_3, "né") == [0, 'n', 0xe9]
+  expect encode(:v2_3, "n€") == [1, 0xff, 0xfe, 'n', 0, 0xac, 0x20]
+  expect encode(:v2_4, "né") == [3, 'n', 0xc3, 0xa9]
+}
+
+test "any text without a zero reads back" (version: Version, pieces: List<Char>) {
+  var text = ""
+  for piece in pieces {
+    if Int(piece) != 0 { text.push_char(piece) }
+  }
+
+  expect decode(version, encode(version, text)) == text
+}
