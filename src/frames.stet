@@ -6,6 +6,9 @@ import ./sizes { StoredSize, Version }
 // Four bytes of ID, four of size and two of flags.
 const header_size = 10
 
+// The flags that say how a frame's body is stored.
+const format_flags: u16 = 0x00ff
+
 pub type Frame { pub readonly bytes: List<u8> } where bytes.size >= header_size
 
 // Frames in a row, and the number of zero bytes after them.
@@ -31,6 +34,27 @@ pub fn Frame.has_id(self, id: [u8]) -> Bool { @bytes[..4] == id }
 pub fn Frame.flags(self) -> u16 { (u16(@bytes[8]) << 8) | u16(@bytes[9]) }
 
 pub fn Frame.body(self) -> [u8] { @bytes[header_size..] }
+
+// The body of a frame whose contents we need. `name` says which frame it is, for messages.
+pub fn Frame.contents(self, name: Str) -> List<u8> {
+  if (@flags() & format_flags) != 0 {
+    fail Refusal.unsupported("{name} is compressed, encrypted or stored in another special way")
+  }
+
+  @body()
+}
+
+// Returns a frame that holds `contents`, to take the place of `original` if there is one.
+pub fn revise(version: Version, id: [u8], original: Frame?, contents: [u8]) -> Frame {
+  require id.size == 4
+
+  frame = original else return Frame(version, id, 0, contents)
+  if frame.body() == contents { return frame }
+
+  // The standard asks whoever changes a read-only frame to clear that flag.
+  read_only_flag: u16 = if version == :v2_3 { 0x2000 } else { 0x1000 }
+  Frame(version, id, frame.flags() & ~read_only_flag, contents)
+}
 
 // Splits all of `bytes` into frames and padding. `place` names what holds them, for messages.
 pub fn read(version: Version, bytes: [u8], place: Str) -> Run {

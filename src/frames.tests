@@ -44,3 +44,11 @@ test "sizes of the other version are damage, and aren't guessed at" {
     "frame 1 of the tag (PRIV) needs 328 bytes, but has 200"
   )
 }
+
+test "a changed frame loses its read-only flag, and keeps the others" {
+  (version, flags, cleared) = each((Version.v2_3, 0xe000, 0xc000), (Version.v2_4, 0x7000, 0x6000))
+  original = Frame(version, "TIT2", u16(flags), "old")
+  expect revise(version, "TIT2", original, "old") == original
+  expect revise(version, "TIT2", original, "new").bytes
+    == frame(version.major, "TIT2", "new", cleared)
+}

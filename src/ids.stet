@@ -1,0 +1,31 @@
+// The element ID that names a chapter or a table of contents. It's stored with a zero after it, and
+// its other bytes needn't be text.
+pub type Id { pub readonly bytes: List<u8> } where not bytes.has(0)
+
+// Returns none if there's a zero among the bytes.
+pub fn Id.from_bytes(bytes: [u8]) -> Id? {
+  if bytes.has(0) { none } else { Id { bytes } }
+}
+
+pub Id is Shown {
+  // An ID is shown and typed with %XX for each byte that isn't plainly visible.
+  fn text(self) -> Text {
+    var text = ""
+    for byte in @bytes {
+      if byte is '!'..='~' and byte != '%' { text.push(byte) } else { text.add("%{byte.hex(2)}") }
+    }
+
+    text
+  }
+}
+
+pub Id is FromText {
+  misfit = "has to be an ID as the list shows it"
+
+  fn read(text: Str) -> Id? { Id.from_bytes(try text.bytes.percent_decode()) }
+}
+
+expect Id.from_bytes([1, 'a', ' ', '%', 0xe9])?.text() == "%01a%20%25%e9"
+expect Id.read("a%00") is none
+
+test "an ID can be typed as it's shown" (id: Id) { expect Id.read(id.text()) == id }

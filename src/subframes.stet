@@ -1,0 +1,31 @@
+// The frames that are nested in a chapter or a table of contents. Only the title is understood.
+import ./frames { Frame }
+import ./refusal { Refusal }
+import ./sizes { Version }
+import ./text_frames
+
+// `title` is the text of the first title frame, or empty if there's none.
+pub type Subframes {
+  pub readonly frames: List<Frame> = [],
+  pub readonly title: Text = "",
+  padding: Size = 0,
+}
+
+pub fn Subframes.new() -> Subframes { Subframes {} }
+
+// `owner` names the chapter or the table, for messages.
+pub fn read(version: Version, bytes: [u8], owner: Str) -> Subframes {
+  run = frames.read(version, bytes, owner)
+  var title = ""
+  if run.frames.first_where(frame => frame.has_id("TIT2")) is some(frame) {
+    title = text_frames.decode(version, frame.contents("the title of {owner}"))
+      else fail Refusal.damaged("the title of {owner} isn't valid text")
+  }
+
+  Subframes { frames: run.frames, title, padding: run.padding }
+}
+
+pub fn Subframes.write(self, edit out: List<u8>) {
+  frames.write(edit out, @frames)
+  out.grow_by(@padding, 0)
+}
