@@ -1,0 +1,32 @@
+// What `list` prints. Titles come from the file, and `format_table` makes them safe for a terminal.
+import unicode
+import ./elements { Chapter, Table }
+import ./outlines { Outline }
+import ./timestamps { Timestamp }
+
+pub fn format(outline: Outline) -> Text {
+  count = outline.chapters.size.with_noun("chapter", "chapters")
+  chapters = outline.chapters.sorted_by(chapter => chapter.start)
+  "{outline.version.title} tag with {count}\n"
+    + section(["CHAPTER", "START", "END", "TITLE"], chapters.map(chapter_row))
+    + section(["TABLE", "KIND", "TITLE", "ENTRIES"], outline.tables.map(table_row))
+}
+
+fn section(take headings: List<Text>, take rows: List<List<Text>>) -> Text {
+  if rows.is_empty() { return "" }
+  rows.insert(0, headings)
+  "\n{unicode.format_table(rows, [])}"
+}
+
+fn chapter_row(chapter: Chapter) -> List<Text> {
+  start = Timestamp { ms: chapter.start }
+  end = Timestamp { ms: chapter.end }
+  [chapter.id.text(), start.text(), end.text(), chapter.subframes.title]
+}
+
+fn table_row(toc: Table) -> List<Text> {
+  level = if toc.is_top_level() { "top-level" } else { "nested" }
+  order = if toc.is_ordered() { "ordered" } else { "unordered" }
+  entries = toc.entries.map(entry => entry.text()).join(" ")
+  [toc.id.text(), "{level}, {order}", toc.subframes.title, entries]
+}
