@@ -2,6 +2,7 @@
 import cli
 import io
 import system
+import ./links
 import ./listing
 import ./outlines
 import ./refusal { Refusal }
@@ -29,6 +30,9 @@ fn list(path: Path) {
   tag = read_tag(path) else return Console.print("no ID3v2 tag at the start, so no chapters")
   outline = outlines.read(tag.header.version, tag.frames)
   io.with_stdout(print => print(listing.format(outline)))
+
+  // Broken links are reported after the list, which helps to make sense of them.
+  _ = links.trace(outline)
 }
 
 fn run(command: Command) {

@@ -61,6 +61,15 @@ test "a title can't send controls to the terminal" with scenarios {
   })
 }
 
+test "list reports a broken link after showing what's there" with scenarios {
+  with_episode(tag(3, ctoc(3, "toc", "gone")), () => {
+    listed = run_command("list ep.mp3")
+    expect listed.stdout.contains("toc    top-level, ordered         gone")
+    expect CommandResult { ..listed, stdout: "" }
+      == refused("the tag is damaged: table toc lists gone, which isn't in the tag")
+  })
+}
+
 test "each kind of failure has its exit code" with scenarios {
   with_episode(episode(3)[..50], () => {
     expect run_command("list ep.mp3")

@@ -1,0 +1,59 @@
+// How the tables of contents refer to chapters and to each other.
+import ./ids { Id }
+import ./outlines { Outline }
+import ./refusal { Refusal }
+
+// A table with no chapter under it counts as starting after every chapter.
+const no_start = 1 << 32
+
+// When each chapter and table starts. A table starts with the earliest chapter under it.
+pub type Starts { by_id: Map<Id, Int> }
+
+pub fn Starts.of(self, id: Id) -> Int {
+  @by_id.get(id) else panic("the ID comes from the outline that was traced")
+}
+
+// Follows every entry. Fails if an ID is used twice, an entry names nothing, or tables form a loop.
+// It works upward from the chapters without recursion, since the file decides how deep tables nest.
+pub fn trace(outline: Outline) -> Starts {
+  var by_id = Map<Id, Int>()
+  for chapter in outline.chapters { add_new(edit by_id, chapter.id, chapter.start) }
+  for toc in outline.tables { add_new(edit by_id, toc.id, no_start) }
+
+  var listed_by = Map<Id, List<Size>>()
+  for index, toc in outline.tables {
+    for entry in toc.entries {
+      if not by_id.has(entry) {
+        fail Refusal.damaged("table {toc.id} lists {entry}, which isn't in the tag")
+      }
+
+      listed_by.get_or_insert(entry, []).push(index)
+    }
+  }
+
+  var entries_left = outline.tables.map(toc => Int(toc.entries.size))
+  var settled = outline.chapters.map(chapter => chapter.id)
+  for toc in outline.tables {
+    if toc.entries.is_empty() { settled.push(toc.id) }
+  }
+
+  while settled.pop() is some(id) {
+    for index in listed_by.get(id) else continue {
+      parent = outline.tables[index].id
+      by_id[parent] = min(by_id[parent], by_id[id])
+      entries_left[index] -= 1
+      if entries_left[index] == 0 { settled.push(parent) }
+    }
+  }
+
+  if entries_left.find_where(count => count > 0) is some(index) {
+    fail Refusal.damaged("table {outline.tables[index].id} leads to a table that contains itself")
+  }
+
+  Starts { by_id }
+}
+
+fn add_new(edit by_id: Map<Id, Int>, id: Id, start: Int) {
+  if by_id.has(id) { fail Refusal.damaged("the ID {id} is used twice") }
+  by_id[id] = start
+}

@@ -1,0 +1,34 @@
+import ./frames
+import ./samples { chap, ctoc }
+
+fn traced(stored: [List<u8>]) -> Starts {
+  trace(outlines.read(:v2_3, frames.read(:v2_3, stored.flat_map(f => f), "the tag").frames))
+}
+
+fn Starts.named(self, name: Str) -> Int { @of(Id.read(name) else panic("a valid ID")) }
+
+test "a table starts with the earliest chapter under it" {
+  starts = traced([
+    ctoc(3, "toc", "late part empty"),
+    ctoc(3, "part", "late early early"),
+    ctoc(3, "empty", ""),
+    chap(3, "late", 50, 60),
+    chap(3, "early", 20, 30),
+  ])
+  expect ["toc", "part", "late", "empty"].map(name => starts.named(name)) == [20, 20, 50, no_start]
+}
+
+test "tables may nest to any depth" {
+  var stored: List<List<u8>> = [chap(3, "t0", 7, 8)]
+  for level in 0..5000 { stored.push(ctoc(3, "t{level + 1}", "t{level}")) }
+  expect traced(stored).named("t5000") == 7
+}
+
+test "broken links are explained" {
+  expect traced([chap(3, "a", 0, 1), chap(3, "a", 1, 2)]) fails :damaged("the ID a is used twice")
+  expect traced([chap(3, "a", 0, 1), ctoc(3, "a", "")]) fails :damaged("the ID a is used twice")
+  expect traced([ctoc(3, "toc", "a")]) fails :damaged("table toc lists a, which isn't in the tag")
+  expect traced([ctoc(3, "a", "b"), ctoc(3, "b", "a")]) fails :damaged(
+    "table a leads to a table that contains itself"
+  )
+}
