@@ -15,3 +15,13 @@ pub fn read(version: Version, tag_frames: [Frame]) -> Outline {
 
   outline
 }
+
+// Whether `read` takes this frame into the outline.
+pub fn is_outline_frame(frame: Frame) -> Bool { frame.has_id("CHAP") or frame.has_id("CTOC") }
+
+pub fn Outline.to_frames(self) -> List<Frame> {
+  var found = List<Frame>()
+  for toc in @tables { found.push(toc.to_frame(@version)) }
+  for chapter in @chapters { found.push(chapter.to_frame(@version)) }
+  found
+}

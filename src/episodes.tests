@@ -1,0 +1,78 @@
+import ./ids { Id }
+import ./samples { audio, chap, ctoc, frame, picture, tag, zeros }
+import ./subframes { Subframes }
+
+// Adds a chapter whose frame takes up 28 bytes.
+fn grown(file: [u8]) -> List<u8> {
+  id = Id.read("z") else panic("a valid ID")
+  rewrite(file, (edit outline) => {
+    outline.chapters.push(elements.Chapter { id, start: 8, end: 9, subframes: Subframes() })
+  })
+}
+
+test "other frames keep their bytes and their order, and the chapters follow them" {
+  major = each(3, 4)
+  compressed = frame(major, "TXXX", "not really zlib", flags: 0xc089)
+  empty = frame(major, "XYZ1", [])
+  first = chap(major, "a", 0, 8, picture(major))
+  toc = ctoc(major, "toc", "a")
+  file = tag(major, concat([compressed, first, picture(major), toc, empty, zeros(30)])) + audio()
+  body = concat([compressed, picture(major), empty, toc, first, chap(major, "z", 8, 9), zeros(2)])
+  expect grown(file) == tag(major, body) + audio()
+}
+
+test "an edit that changes nothing leaves every byte in place" {
+  file = tag(4, chap(4, "a", 0, 8) + picture(4)) + audio()
+  expect rewrite(file, (edit _outline) => {}) == file
+}
+
+test "byte offsets follow the audio when it moves" {
+  major = each(3, 4)
+  file = tag(
+    major,
+    chap(major, "a", 0, 8, offsets: (66, 70)) + chap(major, "b", 0, 8, offsets: (0, 0xffff_ffff)),
+  )
+  body = concat([
+    chap(major, "a", 0, 8, offsets: (66 + 28 + 1024, 70 + 28 + 1024)),
+    chap(major, "b", 0, 8, offsets: (0, 0xffff_ffff)),
+    chap(major, "z", 8, 9),
+    zeros(1024),
+  ])
+  expect file.size == 66
+  expect grown(file + audio()) == tag(major, body) + audio()
+}
+
+test "byte offsets follow the audio when a tag with a footer shrinks" {
+  file = tag(4, chap(4, "a", 0, 8, offsets: (76, 80)) + chap(4, "b", 0, 8), flags: 0x10) + audio()
+  expect rewrite(file, (edit outline) => outline.chapters.truncate(1))
+    == tag(4, chap(4, "a", 0, 8, offsets: (48, 52)), flags: 0x10) + audio()
+}
+
+test "an offset that can't follow the audio stops the edit" {
+  expect grown(tag(3, chap(3, "a", 0, 8, offsets: (50, 0xffff_ffff - 28 - 1024)))) fails :unsafe(
+    "a chapter's byte offset would no longer fit"
+  )
+}
+
+test "a seek index allows only edits that fit in the padding" {
+  index = frame(4, "ASPI", zeros(11))
+  expect grown(tag(4, index + zeros(28))) == tag(4, index + chap(4, "z", 8, 9))
+  expect grown(tag(4, index + zeros(27))) fails :unsafe(
+    "the audio would have to move, which would break its seek index (ASPI)"
+  )
+}
+
+test "only MPEG audio is given a first tag" {
+  expect grown(audio()) == tag(3, chap(3, "z", 8, 9) + zeros(1024)) + audio()
+  for other in [zeros(0), concat([zeros(4), "ftypM4A "]), concat(["RIFF"]), [0xff, 0xfe, 'a', 0]] {
+    expect grown(other) fails :unsafe(
+      "the file starts with neither an ID3v2 tag nor MP3 or AAC audio"
+    )
+  }
+}
+
+test "broken links stop the edit" {
+  expect grown(tag(3, ctoc(3, "toc", "z"))) fails :damaged(
+    "table toc lists z, which isn't in the tag"
+  )
+}
