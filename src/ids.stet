@@ -7,6 +7,16 @@ pub fn Id.from_bytes(bytes: [u8]) -> Id? {
   if bytes.has(0) { none } else { Id { bytes } }
 }
 
+// Returns an ID such as ch7 that isn't taken, counting up from `first`.
+pub fn unused(prefix: Str, first: Size, taken: Set<Id>) -> Id {
+  var number = Int(first)
+  loop {
+    id = Id.from_bytes("{prefix}{number}") else panic("the prefix has no zero byte")
+    if not taken.has(id) { return id }
+    number += 1
+  }
+}
+
 pub Id is Shown {
   // An ID is shown and typed with %XX for each byte that isn't plainly visible.
   fn text(self) -> Text {

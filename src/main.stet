@@ -2,17 +2,42 @@
 import cli
 import io
 import system
+import ./edits { Edit }
+import ./episodes
+import ./ids { Id }
 import ./links
 import ./listing
 import ./outlines
 import ./refusal { Refusal }
 import ./tags
+import ./timestamps { Timestamp }
 
 // Lists and edits the podcast chapters in a file's ID3v2.3 or ID3v2.4 tag.
 type Command =
-  | list(file: cli.File)  // show the chapters and the tables of contents
+  | list(file: cli.File)             // show the chapters and the tables of contents
+  | add(file: cli.File, AddOptions)  // add a chapter
+
+data AddOptions {
+  start: Timestamp,   // when it starts, such as 90, 1:30 or 1:02:03.450
+  end: Timestamp,     // when it ends
+  title: Title = "",  // its title
+  id: Id?,            // its ID, in place of one such as ch3
+  toc: Id?,           // the table of contents to list it in, in place of the top-level one
+}
+
+type Title = Text where is_title(it), "has to be one line of UTF-8 with no control characters"
 
 Command is cli.Cli
+
+AddOptions is cli.Cli {
+  start as "--start TIME", end as "--end TIME", id as "--id ID", toc as "--table ID"
+}
+
+// An argument's invalid bytes arrive as escapes, which mustn't end up in the tag.
+fn is_title(text: Str) -> Bool {
+  system.raw_name_bytes(text) == text.bytes
+    and text.char_list().all(char => Int(char) is not 0..=0x1f | 0x7f..=0x9f)
+}
 
 // Reads no further than it has to, since the audio may be hundreds of megabytes.
 fn read_tag(path: Path) -> tags.Tag? {
@@ -35,9 +60,27 @@ fn list(path: Path) {
   _ = links.trace(outline)
 }
 
+// The new file takes the old one's place in one step, and other edits of it wait their turn.
+fn edit_file(path: Path, wanted: Edit) {
+  var report = ""
+  io.update(path, contents => {
+    file = contents else fail io.error(path, :missing)
+    episodes.rewrite(file, (edit outline) => report = edits.apply(edit outline, wanted))
+  })
+
+  Console.print(report)
+}
+
 fn run(command: Command) {
   match command {
     :list(file) => list(file.path())
+    :add(file, options) => {
+      AddOptions { start, end, title, id, toc } = options
+      edit_file(
+        file.path(),
+        :add(edits.NewChapter { id, start: start.ms, end: end.ms, title, toc }),
+      )
+    }
   }
 }
 

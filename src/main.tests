@@ -1,5 +1,5 @@
 // These tests run the real main on a simulated machine.
-import server/scenarios { CommandResult, run_command, start_command, write_file }
+import server/scenarios { CommandResult, read_file_bytes, run_command, start_command, write_file }
 import ./samples { audio, chap, ctoc, frame, picture, tag, title, zeros }
 
 // Runs a test's commands on a machine where ep.mp3 holds `file`.
@@ -85,5 +85,32 @@ test "a reader that goes away ends the tool with 141" with scenarios {
     process = start_command("list ep.mp3")
     process.close_output()
     expect process.wait_for_exit(1m) == 141
+  })
+}
+
+test "add gives an MP3 its first tag" with scenarios {
+  with_episode(audio(), () => {
+    expect run_command("add ep.mp3 --start 0 --end 1:30.5 --title Intro")
+      == CommandResult { stdout: "added chapter ch1\n" }
+    body = ctoc(3, "toc1", "ch1") + chap(3, "ch1", 0, 90_500, title(3, "Intro")) + zeros(1024)
+    expect read_file_bytes("ep.mp3") == tag(3, body) + audio()
+  })
+}
+
+test "a refused edit says why, and leaves the file alone" with scenarios {
+  with_episode(episode(4), () => {
+    expect run_command("add ep.mp3 --start 2 --end 1")
+      == refused("the chapter would end at 00:00:01.000, before it starts at 00:00:02.000")
+    expect run_command("add ep.mp3 --start 1 --end soon").exit_code == 2
+    expect run_command("add ep.mp3 --start 1 --end 2 --title 'a\nb'").exit_code == 2
+    expect read_file_bytes("ep.mp3") == episode(4)
+  })
+}
+
+test "an edit doesn't create a missing file" with scenarios {
+  with_episode(audio(), () => {
+    expect run_command("add x --start 0 --end 1")
+      == CommandResult { exit_code: 3, stderr: "chapters: \"x\": no such file or folder\n" }
+    expect read_file_bytes("x") is none
   })
 }

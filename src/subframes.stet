@@ -29,3 +29,19 @@ pub fn Subframes.write(self, edit out: List<u8>) {
   frames.write(edit out, @frames)
   out.grow_by(@padding, 0)
 }
+
+// An empty title takes the title frame away.
+pub fn Subframes.set_title(edit self, version: Version, title: Str) {
+  if title == @title { return }
+
+  var kept = @frames.filter(frame => not frame.has_id("TIT2"))
+  if not title.is_empty() {
+    original = copy @frames.first_where(frame => frame.has_id("TIT2"))
+
+    // It goes first, since some players look no further for it.
+    kept.insert(0, frames.revise(version, "TIT2", original, text_frames.encode(version, title)))
+  }
+
+  @frames = kept
+  @title = title
+}

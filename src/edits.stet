@@ -1,0 +1,91 @@
+// The edits that a producer can ask for, and what each does to an outline.
+import ./elements { Chapter, Table }
+import ./ids { Id }
+import ./links { Starts }
+import ./outlines { Outline }
+import ./refusal { Refusal }
+import ./subframes { Subframes }
+import ./timestamps { Timestamp }
+
+pub type Edit = | add(NewChapter)
+
+// `toc` is the table to list it in.
+pub data NewChapter { start: u32, end: u32, title: Text = "", id: Id? = none, toc: Id? = none }
+
+// Makes the edit, and returns a line that says what was done. Many players show chapters in the
+// order that they're stored, so whatever was in time order is kept so. An order that somebody
+// chose is left alone.
+pub fn apply(edit outline: Outline, wanted: Edit) -> Text {
+  starts_before = links.trace(outline)
+  were_chapters_in_order = outline.chapters.map(chapter => chapter.start).is_sorted()
+  tables_in_order = Set.of(
+    outline.tables.filter_map(toc => if is_in_time_order(toc, starts_before) {
+      toc.id
+    } else {
+      none
+    })
+  )
+
+  report = match wanted {
+    :add(chapter) => "added chapter {add(edit outline, chapter)}"
+  }
+
+  starts = links.trace(outline) catch _ { panic("an edit never breaks a link") }
+  if were_chapters_in_order { outline.chapters.sort_by(chapter => chapter.start) }
+  for edit toc in outline.tables {
+    if tables_in_order.has(toc.id) { toc.entries.sort_by(entry => starts.of(entry)) }
+  }
+
+  report
+}
+
+fn is_in_time_order(toc: Table, starts: Starts) -> Bool {
+  toc.is_ordered() and toc.entries.map(entry => starts.of(entry)).is_sorted()
+}
+
+fn check_times(start: u32, end: u32) {
+  if end < start {
+    (from, to) = (Timestamp { ms: start }, Timestamp { ms: end })
+    fail Refusal.bad_edit("the chapter would end at {to}, before it starts at {from}")
+  }
+}
+
+fn add(edit outline: Outline, new: NewChapter) -> Id {
+  check_times(new.start, new.end)
+  var taken =
+    Set.of(outline.chapters.map(chapter => chapter.id) + outline.tables.map(toc => toc.id))
+  id = new.id else ids.unused("ch", outline.chapters.size + 1, taken)
+  if id.bytes.is_empty() { fail Refusal.bad_edit("an ID can't be empty") }
+  if taken.has(id) { fail Refusal.bad_edit("the ID {id} is already in use") }
+  taken.add(id)
+
+  var nested = Subframes()
+  nested.set_title(outline.version, new.title)
+  outline.chapters.push(Chapter { id, start: new.start, end: new.end, subframes: nested })
+
+  if outline.tables.is_empty() and new.toc is none {
+    // The first table lists the older chapters too, or players that follow it would hide them.
+    entries = outline.chapters.sorted_by(chapter => chapter.start).map(chapter => chapter.id)
+    outline.tables.push(Table { id: ids.unused("toc", 1, taken), entries, subframes: Subframes() })
+  } else {
+    outline.tables[choose_table(outline.tables, new.toc)].entries.push(id)
+  }
+
+  id
+}
+
+// Returns the position of the named table, or else of the only one or the only top-level one.
+fn choose_table(tables: [Table], named: Id?) -> Size {
+  if named is some(id) {
+    return tables.find_where(toc => toc.id == id)
+      else fail Refusal.bad_edit("there's no table {id}")
+  }
+
+  if tables.size == 1 { return 0 }
+  if tables.find_where(toc => toc.is_top_level()) is some(index)
+      and tables.count(toc => toc.is_top_level()) == 1 {
+    return index
+  }
+
+  fail Refusal.bad_edit("there's no single top-level table, so choose one with --table")
+}

@@ -1,0 +1,70 @@
+import ./frames
+import ./samples { chap, ctoc, title }
+
+fn id(name: Str) -> Id { Id.read(name) else panic("a valid ID") }
+
+// Makes an edit to the frames of a 2.4 tag, and returns the chapter frames that it leaves.
+fn edited(stored: [u8], wanted: Edit) -> List<u8> {
+  var outline = outlines.read(:v2_4, frames.read(:v2_4, stored, "the tag").frames)
+  _ = apply(edit outline, wanted)
+  outline.to_frames().flat_map(frame => frame.bytes)
+}
+
+fn two_chapters() -> List<u8> { chap(4, "a", 10, 20) + chap(4, "b", 30, 40) }
+
+test "a new chapter takes its place in time, in the frames and in the table" {
+  added = edited(ctoc(4, "toc", "a b") + two_chapters(), :add(NewChapter {
+    start: 20,
+    end: 30,
+    title: "Ad",
+  }))
+
+  expect added == concat([
+    ctoc(4, "toc", "a ch3 b"),
+    chap(4, "a", 10, 20),
+    chap(4, "ch3", 20, 30, title(4, "Ad")),
+    chap(4, "b", 30, 40),
+  ])
+}
+
+test "an order that somebody chose, or an unordered table, is only added to" {
+  (entries, flags) = each(("b a", u8(3)), ("a b", u8(2)))
+  backward = chap(4, "b", 30, 40) + chap(4, "a", 10, 20)
+  expect edited(ctoc(4, "toc", entries, flags: flags) + backward, :add(NewChapter {
+    start: 0,
+    end: 5,
+  })) == ctoc(4, "toc", "{entries} ch3", flags: flags) + backward + chap(4, "ch3", 0, 5)
+}
+
+test "the first table lists every chapter, and new IDs avoid those in use" {
+  stored = chap(4, "ch3", 10, 20) + chap(4, "toc1", 30, 40)
+  expect edited(stored, :add(NewChapter { start: 0, end: 0 }))
+    == ctoc(4, "toc2", "ch4 ch3 toc1") + chap(4, "ch4", 0, 0) + stored
+}
+
+test "a chapter goes in the top-level table, unless another is named" {
+  stored = ctoc(4, "part", "b", flags: 1) + ctoc(4, "toc", "a part") + two_chapters()
+  chapters = chap(4, "x", 0, 5) + two_chapters()
+  expect edited(stored, :add(NewChapter { start: 0, end: 5, id: id("x") }))
+    == ctoc(4, "part", "b", flags: 1) + ctoc(4, "toc", "x a part") + chapters
+  expect edited(stored, :add(NewChapter { start: 0, end: 5, id: id("x"), toc: id("part") }))
+    == ctoc(4, "part", "x b", flags: 1) + ctoc(4, "toc", "part a") + chapters
+}
+
+test "an addition that makes no sense is refused" {
+  new = NewChapter { start: 0, end: 5 }
+  stored = ctoc(4, "one", "a") + ctoc(4, "two", "b") + two_chapters()
+  expect edited(stored, :add(new)) fails :bad_edit(
+    "there's no single top-level table, so choose one with --table"
+  )
+  expect edited(stored, :add(NewChapter { ..new, toc: id("a") })) fails :bad_edit(
+    "there's no table a"
+  )
+  expect edited([], :add(NewChapter { ..new, toc: id("a") })) fails :bad_edit("there's no table a")
+  expect edited(stored, :add(NewChapter { ..new, id: id("two") })) fails :bad_edit(
+    "the ID two is already in use"
+  )
+  expect edited(stored, :add(NewChapter { ..new, id: id("") })) fails :bad_edit(
+    "an ID can't be empty"
+  )
+}
