@@ -1,16 +1,20 @@
 // The edits that a producer can ask for, and what each does to an outline.
-import ./elements { Chapter, Table }
+import ./elements { Chapter, Table, no_offset }
 import ./ids { Id }
 import ./links { Starts }
 import ./outlines { Outline }
 import ./refusal { Refusal }
+import ./sizes { Version }
 import ./subframes { Subframes }
 import ./timestamps { Timestamp }
 
-pub type Edit = | add(NewChapter)
+pub type Edit = add(NewChapter) | set(Id, Changes)
 
 // `toc` is the table to list it in.
 pub data NewChapter { start: u32, end: u32, title: Text = "", id: Id? = none, toc: Id? = none }
+
+// What's none stays as it is. An empty title takes the title away.
+pub data Changes { start: u32? = none, end: u32? = none, title: Text? = none }
 
 // Makes the edit, and returns a line that says what was done. Many players show chapters in the
 // order that they're stored, so whatever was in time order is kept so. An order that somebody
@@ -28,6 +32,10 @@ pub fn apply(edit outline: Outline, wanted: Edit) -> Text {
 
   report = match wanted {
     :add(chapter) => "added chapter {add(edit outline, chapter)}"
+    :set(id, changes) => {
+      set(edit outline, id, changes)
+      "updated {id}"
+    }
   }
 
   starts = links.trace(outline) catch _ { panic("an edit never breaks a link") }
@@ -88,4 +96,31 @@ fn choose_table(tables: [Table], named: Id?) -> Size {
   }
 
   fail Refusal.bad_edit("there's no single top-level table, so choose one with --table")
+}
+
+fn set(edit outline: Outline, id: Id, changes: Changes) {
+  if edit outline.chapters.first_where(chapter => chapter.id == id) is some(chapter) {
+    return set_chapter(edit chapter, outline.version, changes)
+  }
+
+  edit toc = outline.tables.first_where(toc => toc.id == id)
+    else fail Refusal.bad_edit("there's no chapter or table {id}")
+  if changes.start is not none or changes.end is not none {
+    fail Refusal.bad_edit("{id} is a table of contents, which has no times")
+  }
+
+  if changes.title is some(title) { toc.subframes.set_title(outline.version, title) }
+}
+
+fn set_chapter(edit chapter: Chapter, version: Version, changes: Changes) {
+  start = changes.start else chapter.start
+  end = changes.end else chapter.end
+  if changes.start is not none or changes.end is not none { check_times(start, end) }
+
+  // Players prefer a byte offset to a time, so one that was left behind would undo the edit.
+  if start != chapter.start { chapter.start_offset = no_offset }
+  if end != chapter.end { chapter.end_offset = no_offset }
+  chapter.start = start
+  chapter.end = end
+  if changes.title is some(title) { chapter.subframes.set_title(version, title) }
 }

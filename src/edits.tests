@@ -1,5 +1,5 @@
 import ./frames
-import ./samples { chap, ctoc, title }
+import ./samples { chap, ctoc, frame, picture, title, zeros }
 
 fn id(name: Str) -> Id { Id.read(name) else panic("a valid ID") }
 
@@ -66,5 +66,45 @@ test "an addition that makes no sense is refused" {
   )
   expect edited(stored, :add(NewChapter { ..new, id: id("") })) fails :bad_edit(
     "an ID can't be empty"
+  )
+}
+
+test "a new title replaces the old ones, and the other nested frames stay" {
+  others = picture(4) + frame(4, "TIT3", [9, 9], flags: 0x0c) + zeros(2)
+  stored = chap(4, "a", 9, 0, title(4, "Old") + title(4, "Older") + others, offsets: (1, 2))
+  expect edited(stored, :set(id("a"), Changes { title: "New" }))
+    == chap(4, "a", 9, 0, title(4, "New") + others, offsets: (1, 2))
+  expect edited(stored, :set(id("a"), Changes { title: "" }))
+    == chap(4, "a", 9, 0, others, offsets: (1, 2))
+}
+
+test "a table can be given a title, but not a time" {
+  stored = ctoc(4, "toc", "a b", picture(4)) + two_chapters()
+  expect edited(stored, :set(id("toc"), Changes { title: "All" }))
+    == ctoc(4, "toc", "a b", title(4, "All") + picture(4)) + two_chapters()
+  expect edited(stored, :set(id("toc"), Changes { end: 5 })) fails :bad_edit(
+    "toc is a table of contents, which has no times"
+  )
+}
+
+test "a time that changes loses its byte offset" {
+  stored = chap(4, "a", 10, 20, offsets: (100, 200))
+  expect edited(stored, :set(id("a"), Changes { start: 11, end: 20 }))
+    == chap(4, "a", 11, 20, offsets: (0xffff_ffff, 200))
+  expect edited(stored, :set(id("a"), Changes { end: 21 }))
+    == chap(4, "a", 10, 21, offsets: (100, 0xffff_ffff))
+}
+
+test "a chapter that moves past another changes places with it" {
+  expect edited(ctoc(4, "toc", "a b") + two_chapters(), :set(id("b"), Changes { start: 0 }))
+    == ctoc(4, "toc", "b a") + chap(4, "b", 0, 40) + chap(4, "a", 10, 20)
+}
+
+test "a change that makes no sense is refused" {
+  expect edited(two_chapters(), :set(id("c"), Changes { start: 0 })) fails :bad_edit(
+    "there's no chapter or table c"
+  )
+  expect edited(two_chapters(), :set(id("a"), Changes { start: 21 })) fails :bad_edit(
+    "the chapter would end at 00:00:00.020, before it starts at 00:00:00.021"
   )
 }

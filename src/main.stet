@@ -14,8 +14,9 @@ import ./timestamps { Timestamp }
 
 // Lists and edits the podcast chapters in a file's ID3v2.3 or ID3v2.4 tag.
 type Command =
-  | list(file: cli.File)             // show the chapters and the tables of contents
-  | add(file: cli.File, AddOptions)  // add a chapter
+  | list(file: cli.File)                     // show the chapters and the tables of contents
+  | add(file: cli.File, AddOptions)          // add a chapter
+  | set(file: cli.File, id: Id, SetOptions)  // change a chapter's times, or any title
 
 data AddOptions {
   start: Timestamp,   // when it starts, such as 90, 1:30 or 1:02:03.450
@@ -25,6 +26,14 @@ data AddOptions {
   toc: Id?,           // the table of contents to list it in, in place of the top-level one
 }
 
+data SetOptions {
+  start: Timestamp?,  // when it starts, such as 90, 1:30 or 1:02:03.450
+  end: Timestamp?,    // when it ends
+  title: Title?,      // its title, or '' for none
+}
+  where start is not none or end is not none or title is not none,
+    "set needs --start, --end or --title"
+
 type Title = Text where is_title(it), "has to be one line of UTF-8 with no control characters"
 
 Command is cli.Cli
@@ -32,6 +41,8 @@ Command is cli.Cli
 AddOptions is cli.Cli {
   start as "--start TIME", end as "--end TIME", id as "--id ID", toc as "--table ID"
 }
+
+SetOptions is cli.Cli { start as "--start TIME", end as "--end TIME" }
 
 // An argument's invalid bytes arrive as escapes, which mustn't end up in the tag.
 fn is_title(text: Str) -> Bool {
@@ -80,6 +91,15 @@ fn run(command: Command) {
         file.path(),
         :add(edits.NewChapter { id, start: start.ms, end: end.ms, title, toc }),
       )
+    }
+    :set(file, id, options) => {
+      changes = edits.Changes {
+        start: options.start?.ms,
+        end: options.end?.ms,
+        title: options.title,
+      }
+
+      edit_file(file.path(), :set(id, changes))
     }
   }
 }

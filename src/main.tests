@@ -114,3 +114,15 @@ test "an edit doesn't create a missing file" with scenarios {
     expect read_file_bytes("x") is none
   })
 }
+
+test "set writes a long title's size, and its chapter's, as the version says" with scenarios {
+  major = each(3, 4)
+  long = "x".repeat(199)
+  with_episode(tag(major, chap(major, "c", 0, 1) + zeros(210)) + audio(), () => {
+    expect run_command("set ep.mp3 c").exit_code == 2
+    expect run_command("set ep.mp3 c --end 2 --title {long}")
+      == CommandResult { stdout: "updated c\n" }
+    expect read_file_bytes("ep.mp3")
+      == tag(major, chap(major, "c", 0, 2000, title(major, long))) + audio()
+  })
+}
