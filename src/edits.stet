@@ -8,7 +8,7 @@ import ./sizes { Version }
 import ./subframes { Subframes }
 import ./timestamps { Timestamp }
 
-pub type Edit = add(NewChapter) | set(Id, Changes)
+pub type Edit = add(NewChapter) | set(Id, Changes) | remove(Id)
 
 // `toc` is the table to list it in.
 pub data NewChapter { start: u32, end: u32, title: Text = "", id: Id? = none, toc: Id? = none }
@@ -35,6 +35,10 @@ pub fn apply(edit outline: Outline, wanted: Edit) -> Text {
     :set(id, changes) => {
       set(edit outline, id, changes)
       "updated {id}"
+    }
+    :remove(id) => {
+      remove(edit outline, id)
+      "removed chapter {id}"
     }
   }
 
@@ -123,4 +127,29 @@ fn set_chapter(edit chapter: Chapter, version: Version, changes: Changes) {
   chapter.start = start
   chapter.end = end
   if changes.title is some(title) { chapter.subframes.set_title(version, title) }
+}
+
+// The addendum allows no empty table, so one that loses its last entry goes too. But it stays if it
+// holds frames that we don't know, since those have to survive.
+fn remove(edit outline: Outline, id: Id) {
+  position = outline.chapters.find_where(chapter => chapter.id == id)
+    else fail Refusal.bad_edit("there's no chapter {id}")
+  _ = outline.chapters.remove(position)
+
+  listed_by = links.parents(outline)
+  var emptied = Set<Id>(), to_unlist: List<Id> = [id]
+  while to_unlist.pop() is some(gone) {
+    for index in listed_by.get(gone) else continue {
+      edit toc = outline.tables[index]
+      toc.entries.retain(entry => entry != gone)
+      if toc.entries.is_empty()
+          and not toc.subframes.has_unrecognized()
+          and not emptied.has(toc.id) {
+        emptied.add(toc.id)
+        to_unlist.push(toc.id)
+      }
+    }
+  }
+
+  outline.tables.retain(toc => not emptied.has(toc.id))
 }

@@ -108,3 +108,21 @@ test "a change that makes no sense is refused" {
     "the chapter would end at 00:00:00.020, before it starts at 00:00:00.021"
   )
 }
+
+test "a removed chapter leaves every table that lists it" {
+  stored = ctoc(4, "toc", "a b a") + ctoc(4, "best", "b a", flags: 0) + two_chapters()
+  expect edited(stored, :remove(id("a")))
+    == ctoc(4, "toc", "b") + ctoc(4, "best", "b", flags: 0) + chap(4, "b", 30, 40)
+  expect edited(stored, :remove(id("toc"))) fails :bad_edit("there's no chapter toc")
+}
+
+test "a table that loses its last entry goes too, and so on upward" {
+  parts = ctoc(4, "part", "sub", title(4, "Part"), flags: 1) + ctoc(4, "sub", "b b", flags: 1)
+  expect edited(ctoc(4, "toc", "a part") + parts + two_chapters(), :remove(id("b")))
+    == ctoc(4, "toc", "a") + chap(4, "a", 10, 20)
+}
+
+test "an emptied table stays if it holds an unrecognized frame" {
+  expect edited(ctoc(4, "toc", "a", picture(4)) + chap(4, "a", 0, 1), :remove(id("a")))
+    == ctoc(4, "toc", "", picture(4))
+}

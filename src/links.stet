@@ -20,17 +20,13 @@ pub fn trace(outline: Outline) -> Starts {
   for chapter in outline.chapters { add_new(edit by_id, chapter.id, chapter.start) }
   for toc in outline.tables { add_new(edit by_id, toc.id, no_start) }
 
-  var listed_by = Map<Id, List<Size>>()
-  for index, toc in outline.tables {
-    for entry in toc.entries {
-      if not by_id.has(entry) {
-        fail Refusal.damaged("table {toc.id} lists {entry}, which isn't in the tag")
-      }
-
-      listed_by.get_or_insert(entry, []).push(index)
+  for toc in outline.tables {
+    if toc.entries.first_where(entry => not by_id.has(entry)) is some(entry) {
+      fail Refusal.damaged("table {toc.id} lists {entry}, which isn't in the tag")
     }
   }
 
+  listed_by = parents(outline)
   var entries_left = outline.tables.map(toc => Int(toc.entries.size))
   var settled = outline.chapters.map(chapter => chapter.id)
   for toc in outline.tables {
@@ -51,6 +47,16 @@ pub fn trace(outline: Outline) -> Starts {
   }
 
   Starts { by_id }
+}
+
+// For each ID that's listed, the position of the table that lists it, once for each entry.
+pub fn parents(outline: Outline) -> Map<Id, List<Size>> {
+  var found = Map<Id, List<Size>>()
+  for index, toc in outline.tables {
+    for entry in toc.entries { found.get_or_insert(entry, []).push(index) }
+  }
+
+  found
 }
 
 fn add_new(edit by_id: Map<Id, Int>, id: Id, start: Int) {

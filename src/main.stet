@@ -17,6 +17,7 @@ type Command =
   | list(file: cli.File)                     // show the chapters and the tables of contents
   | add(file: cli.File, AddOptions)          // add a chapter
   | set(file: cli.File, id: Id, SetOptions)  // change a chapter's times, or any title
+  | remove(file: cli.File, id: Id)           // remove a chapter, with all that's nested in it
 
 data AddOptions {
   start: Timestamp,   // when it starts, such as 90, 1:30 or 1:02:03.450
@@ -101,6 +102,7 @@ fn run(command: Command) {
 
       edit_file(file.path(), :set(id, changes))
     }
+    :remove(file, id) => edit_file(file.path(), :remove(id))
   }
 }
 

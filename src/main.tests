@@ -126,3 +126,12 @@ test "set writes a long title's size, and its chapter's, as the version says" wi
       == tag(major, chap(major, "c", 0, 2000, title(major, long))) + audio()
   })
 }
+
+test "remove turns a chapter's room into padding" with scenarios {
+  major = each(3, 4)
+  listed = ctoc(major, "toc", "c") + chap(major, "c", 0, 1)
+  with_episode(tag(major, listed + picture(major)) + audio(), () => {
+    expect run_command("remove ep.mp3 c") == CommandResult { stdout: "removed chapter c\n" }
+    expect read_file_bytes("ep.mp3") == tag(major, picture(major) + zeros(listed.size)) + audio()
+  })
+}

@@ -30,6 +30,8 @@ pub fn Subframes.write(self, edit out: List<u8>) {
   out.grow_by(@padding, 0)
 }
 
+pub fn Subframes.has_unrecognized(self) -> Bool { @frames.any(frame => not frame.has_id("TIT2")) }
+
 // An empty title takes the title frame away.
 pub fn Subframes.set_title(edit self, version: Version, title: Str) {
   if title == @title { return }
