@@ -39,7 +39,7 @@ pub fn Table.is_top_level(self) -> Bool { (@flags & top_level_flag) != 0 }
 pub fn Table.is_ordered(self) -> Bool { (@flags & ordered_flag) != 0 }
 
 pub fn read_chapter(version: Version, frame: Frame) -> Chapter {
-  contents = frame.contents("a chapter")
+  contents = frame.contents(version, "a chapter")
   var input = cursor.new(contents)
   id = read_id(edit input) catch _ { fail Refusal.damaged("a chapter is cut off inside its ID") }
   (start, end, start_offset, end_offset) = (
@@ -60,11 +60,11 @@ pub fn Chapter.to_frame(self, version: Version) -> Frame {
   write_id(edit contents, @id)
   for number in [@start, @end, @start_offset, @end_offset] { contents.put_be32(number) }
   @subframes.write(edit contents)
-  frames.revise(version, "CHAP", @original, contents)
+  frames.revise(version, "CHAP", @original, contents, "chapter {@id}")
 }
 
 pub fn read_table(version: Version, frame: Frame) -> Table {
-  contents = frame.contents("a table of contents")
+  contents = frame.contents(version, "a table of contents")
   var input = cursor.new(contents)
   id = read_id(edit input) catch _ { fail Refusal.damaged("a table is cut off inside its ID") }
   (flags, entries) = (input.u8(), read_entries(edit input)) catch _ {
@@ -83,7 +83,7 @@ pub fn Table.to_frame(self, version: Version) -> Frame {
   contents.extend([@flags, count])
   for entry in @entries { write_id(edit contents, entry) }
   @subframes.write(edit contents)
-  frames.revise(version, "CTOC", @original, contents)
+  frames.revise(version, "CTOC", @original, contents, "table {@id}")
 }
 
 fn read_entries(edit input: cursor.Cursor) -> List<Id> {

@@ -63,5 +63,7 @@ test "nested sizes follow the tag's version too" {
 }
 
 test "a compressed chapter isn't taken for a plain one" {
-  expect chapter_in(frame(4, "CHAP", zeros(30), flags: 0x09)) fails :unsupported(_)
+  expect chapter_in(frame(4, "CHAP", zeros(30), flags: 0x09)) fails :unsupported(
+    "a chapter is compressed"
+  )
 }

@@ -6,8 +6,21 @@ import ./sizes { StoredSize, Version }
 // Four bytes of ID, four of size and two of flags.
 const header_size = 10
 
-// The flags that say how a frame's body is stored.
-const format_flags: u16 = 0x00ff
+// What a frame's flags mean in each version. The low byte says how its body is stored.
+table Flag         | in_2_3: u16 | in_2_4: u16 {
+  read_only        | 0x2000      | 0x1000
+  compressed       | 0x0080      | 0x0008
+  encrypted        | 0x0040      | 0x0004
+  grouped          | 0x0020      | 0x0040
+  unsynchronised   | 0           | 0x0002
+  has_data_length  | 0           | 0x0001
+  undefined_format | 0x001f      | 0x00b0
+  any_format       | 0x00ff      | 0x00ff
+}
+
+fn Flag.mask(self, version: Version) -> u16 {
+  if version == :v2_3 { @in_2_3 } else { @in_2_4 }
+}
 
 pub type Frame { pub readonly bytes: List<u8> } where bytes.size >= header_size
 
@@ -35,25 +48,51 @@ pub fn Frame.flags(self) -> u16 { (u16(@bytes[8]) << 8) | u16(@bytes[9]) }
 
 pub fn Frame.body(self) -> [u8] { @bytes[header_size..] }
 
-// The body of a frame whose contents we need. `name` says which frame it is, for messages.
-pub fn Frame.contents(self, name: Str) -> List<u8> {
-  if (@flags() & format_flags) != 0 {
-    fail Refusal.unsupported("{name} is compressed, encrypted or stored in another special way")
+fn Frame.has(self, flag: Flag, version: Version) -> Bool { (@flags() & flag.mask(version)) != 0 }
+
+// What a frame holds, once the way that it's stored is undone. `name` is for messages.
+pub fn Frame.contents(self, version: Version, name: Str) -> List<u8> {
+  if @has(:compressed, version) { fail Refusal.unsupported("{name} is compressed") }
+  if @has(:encrypted, version) { fail Refusal.unsupported("{name} is encrypted") }
+  if @has(:undefined_format, version) {
+    fail Refusal.unsupported("{name} has a flag that {version.title} doesn't define")
   }
 
-  @body()
+  var contents = if @has(:unsynchronised, version) { resynchronise(@body()) } else { copy @body() }
+  group_size = if @has(:grouped, version) { 1 } else { 0 }
+  prefix_size = group_size + if @has(:has_data_length, version) { 4 } else { 0 }
+  if contents.size < prefix_size { fail Refusal.damaged("{name} is too short for its flags") }
+  contents.remove_range(0, prefix_size)
+  contents
+}
+
+// A 2.4 tag's header can say this of all its frames, whatever their own flags are.
+pub fn Frame.mark_unsynchronised(edit self) { @bytes[9] |= u8(Flag.unsynchronised.in_2_4) }
+
+// Undoes unsynchronisation, which puts a zero after 0xff so that no part of a tag looks like audio.
+pub fn resynchronise(stored: [u8]) -> List<u8> {
+  var plain = List<u8>()
+  for at, byte in stored {
+    if not (byte == 0 and at > 0 and stored[at - 1] == 0xff) { plain.push(byte) }
+  }
+
+  plain
 }
 
 // Returns a frame that holds `contents`, to take the place of `original` if there is one.
-pub fn revise(version: Version, id: [u8], original: Frame?, contents: [u8]) -> Frame {
+pub fn revise(version: Version, id: [u8], original: Frame?, contents: [u8], name: Str) -> Frame {
   require id.size == 4
 
   frame = original else return Frame(version, id, 0, contents)
-  if frame.body() == contents { return frame }
+  if frame.contents(version, name) == contents { return frame }
+
+  // A group may be signed, and we write neither of the other forms.
+  if frame.has(:any_format, version) {
+    fail Refusal.unsafe("{name} is grouped, unsynchronised or stored with a data length")
+  }
 
   // The standard asks whoever changes a read-only frame to clear that flag.
-  read_only_flag: u16 = if version == :v2_3 { 0x2000 } else { 0x1000 }
-  Frame(version, id, frame.flags() & ~read_only_flag, contents)
+  Frame(version, id, frame.flags() & ~Flag.read_only.mask(version), contents)
 }
 
 // Splits all of `bytes` into frames and padding. `place` names what holds them, for messages.

@@ -48,7 +48,35 @@ test "sizes of the other version are damage, and aren't guessed at" {
 test "a changed frame loses its read-only flag, and keeps the others" {
   (version, flags, cleared) = each((Version.v2_3, 0xe000, 0xc000), (Version.v2_4, 0x7000, 0x6000))
   original = Frame(version, "TIT2", u16(flags), "old")
-  expect revise(version, "TIT2", original, "old") == original
-  expect revise(version, "TIT2", original, "new").bytes
+  expect revise(version, "TIT2", original, "old", "it") == original
+  expect revise(version, "TIT2", original, "new", "it").bytes
     == frame(version.major, "TIT2", "new", cleared)
+}
+
+test "the ways of storing a body are undone, or named" {
+  expect Frame(:v2_3, "TIT2", 0x20, [0x81, 0xff, 0]).contents(:v2_3, "it") == [0xff, 0]
+  expect Frame(:v2_4, "TIT2", 0x43, [0x81, 0, 0, 0, 3, 0xff, 0, 0, 0xff, 0]).contents(:v2_4, "it")
+    == [0xff, 0, 0xff]
+  expect Frame(:v2_4, "TIT2", 0x01, "abc").contents(:v2_4, "it") fails :damaged(
+    "it is too short for its flags"
+  )
+  for (version, flags, why) in [
+    (Version.v2_3, 0x80, "it is compressed"),
+    (Version.v2_4, 0x09, "it is compressed"),
+    (Version.v2_3, 0x40, "it is encrypted"),
+    (Version.v2_4, 0x04, "it is encrypted"),
+    (Version.v2_3, 0x02, "it has a flag that ID3v2.3 doesn't define"),
+    (Version.v2_4, 0x80, "it has a flag that ID3v2.4 doesn't define"),
+  ] {
+    expect Frame(version, "TIT2", u16(flags), "abcde")
+      .contents(version, "it") fails Refusal.unsupported(why)
+  }
+}
+
+test "a frame that's stored in a special way is kept, but not changed" {
+  original = Frame(:v2_4, "TIT2", 0x02, [0xff, 0])
+  expect revise(:v2_4, "TIT2", original, [0xff], "it") == original
+  expect revise(:v2_4, "TIT2", original, "new", "it") fails :unsafe(
+    "it is grouped, unsynchronised or stored with a data length"
+  )
 }

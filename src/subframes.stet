@@ -18,7 +18,7 @@ pub fn read(version: Version, bytes: [u8], owner: Str) -> Subframes {
   run = frames.read(version, bytes, owner)
   var title = ""
   if run.frames.first_where(frame => frame.has_id("TIT2")) is some(frame) {
-    title = text_frames.decode(version, frame.contents("the title of {owner}"))
+    title = text_frames.decode(version, frame.contents(version, "the title of {owner}"))
       else fail Refusal.damaged("the title of {owner} isn't valid text")
   }
 
@@ -40,8 +40,10 @@ pub fn Subframes.set_title(edit self, version: Version, title: Str) {
   if not title.is_empty() {
     original = copy @frames.first_where(frame => frame.has_id("TIT2"))
 
+    body = text_frames.encode(version, title)
+
     // It goes first, since some players look no further for it.
-    kept.insert(0, frames.revise(version, "TIT2", original, text_frames.encode(version, title)))
+    kept.insert(0, frames.revise(version, "TIT2", original, body, "the old title"))
   }
 
   @frames = kept

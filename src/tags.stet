@@ -70,16 +70,21 @@ pub fn read(file: [u8]) -> Tag? {
     fail Refusal.damaged("its footer doesn't match its header")
   }
 
-  if header.has(unsynchronised_flag) { fail Refusal.unsupported("the tag is unsynchronised") }
-
-  body = file[header_size..body_end]
+  // In 2.3 the tag is unsynchronised as a whole. In 2.4 each frame's body is.
+  stored = file[header_size..body_end]
+  is_whole = header.has(unsynchronised_flag) and header.version == :v2_3
+  body = if is_whole { frames.resynchronise(stored) } else { copy stored }
   frames_start = if header.has(extended_header_flag) {
     extended_size(header.version, body)
   } else {
     0
   }
 
-  run = frames.read(header.version, body[frames_start..], "the tag")
+  var run = frames.read(header.version, body[frames_start..], "the tag")
+  if header.has(unsynchronised_flag) and not is_whole {
+    for edit frame in run.frames { frame.mark_unsynchronised() }
+  }
+
   Tag { header, extended: body[..frames_start], frames: run.frames, audio_start }
 }
 
@@ -97,6 +102,8 @@ fn extended_size(version: Version, body: [u8]) -> Size {
 
 // Returns the bytes of a tag like this one that holds `contents`, which are whole frames.
 pub fn Tag.write(self, contents: [u8]) -> List<u8> {
+  if @header.has(unsynchronised_flag) { fail Refusal.unsafe("the tag is unsynchronised") }
+
   used = StoredSize.of(@extended.size + contents.size) else fail frames.too_large()
   size = if @header.has(footer_flag) {
     used  // The standard allows no padding before a footer.

@@ -87,3 +87,14 @@ test "a size that reaches into the audio is damage" {
     "the tag has data in its padding, so one of its sizes may be wrong"
   )
 }
+
+test "an unsynchronised tag is read, but not rewritten" {
+  // A frame's size counts the added zero in 2.4, and not in 2.3.
+  old_style = tag(3, concat(["PRIV", number(2), [0, 0, 0xff, 0, 0xe0]]), flags: 0x80)
+  new_style = tag(4, frame(4, "PRIV", [0xff, 0, 0xe0], flags: each(0, 0x02)), flags: 0x80)
+  for file in [old_style, new_style] {
+    found = read(file) else panic("the sample has a tag")
+    expect found.frames[0].contents(found.header.version, "it") == [0xff, 0xe0]
+    expect found.write([]) fails :unsafe("the tag is unsynchronised")
+  }
+}
