@@ -1,5 +1,6 @@
+import ./edits { Changes, NewChapter }
 import ./ids { Id }
-import ./samples { audio, chap, ctoc, frame, picture, tag, zeros }
+import ./samples { audio, chap, ctoc, frame, picture, tag, title, zeros }
 import ./subframes { Subframes }
 
 // Adds a chapter whose frame takes up 28 bytes.
@@ -75,4 +76,88 @@ test "broken links stop the edit" {
   expect grown(tag(3, ctoc(3, "toc", "z"))) fails :damaged(
     "table toc lists z, which isn't in the tag"
   )
+}
+
+// ## A model of a run of edits, which builds each expected file from scratch
+
+type Name = a | b | c
+type Time = u32 where it <= 5
+type Step = add(Name, Time, Time, u8) | move(Name, Time) | retitle(Name, u8) | remove(Name)
+
+data ModelChapter { name: Name, start: Time, end: Time, title_size: u8, has_picture: Bool = false }
+
+// A title's size is all that's generated, since that is what the two versions write differently.
+fn text_of(size: u8) -> Text { "t".repeat(size) }
+
+fn Name.id(self) -> Id { Id.read(@name) else panic("a valid ID") }
+
+fn Step.to_edit(self) -> edits.Edit {
+  match self {
+    :add(name, start, end, size) =>
+      :add(NewChapter { start, end, title: text_of(size), id: name.id() })
+    :move(name, start) => :set(name.id(), Changes { start })
+    :retitle(name, size) => :set(name.id(), Changes { title: text_of(size) })
+    :remove(name) => :remove(name.id())
+  }
+}
+
+// Returns none if the step should be refused.
+fn model_step(take chapters: List<ModelChapter>, step: Step) -> List<ModelChapter>? {
+  match step {
+    :add(name, start, end, title_size) => {
+      if chapters.any(chapter => chapter.name == name) { return none }
+      chapters.push(ModelChapter { name, start, end, title_size })
+    }
+    :move(name, start) =>
+      chapters[try chapters.find_where(chapter => chapter.name == name)].start = start
+    :retitle(name, size) =>
+      chapters[try chapters.find_where(chapter => chapter.name == name)].title_size = size
+    :remove(name) => _ = chapters.remove(try chapters.find_where(chapter => chapter.name == name))
+  }
+
+  if chapters.any(chapter => chapter.end < chapter.start) { return none }
+  chapters.sorted_by(chapter => chapter.start)
+}
+
+fn model_frames(major: Int, chapters: [ModelChapter]) -> List<u8> {
+  var body = picture(major)
+  if chapters.size > 0 {
+    body += ctoc(major, "toc1", chapters.map(chapter => chapter.name.name).join(" "))
+  }
+
+  for chapter in chapters {
+    var nested = if chapter.title_size > 0 {
+      title(major, text_of(chapter.title_size))
+    } else {
+      zeros(0)
+    }
+
+    if chapter.has_picture { nested += picture(major) }
+    body += chap(major, chapter.name.name, chapter.start, chapter.end, nested)
+  }
+
+  body
+}
+
+test "any run of edits matches the model, byte for byte" (steps: List<Step>, sound: List<u8>) {
+  major = each(3, 4)
+  var chapters: List<ModelChapter> = [
+    ModelChapter { name: :a, start: 1, end: 4, title_size: 3, has_picture: true },
+  ]
+  var room = model_frames(major, chapters).size
+  var file = tag(major, model_frames(major, chapters)) + sound
+  for step in steps {
+    if model_step(chapters, step) is some(next) {
+      chapters = next
+      body = model_frames(major, chapters)
+      if body.size > room { room = body.size + 1024 }
+      file = rewrite(file, (edit outline) => _ = edits.apply(edit outline, step.to_edit()))
+      expect file == tag(major, body + zeros(room - body.size)) + sound
+    } else {
+      expect rewrite(
+        file,
+        (edit outline) => _ = edits.apply(edit outline, step.to_edit()),
+      ) fails :bad_edit(_)
+    }
+  }
 }

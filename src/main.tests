@@ -1,5 +1,8 @@
 // These tests run the real main on a simulated machine.
-import server/scenarios { CommandResult, read_file_bytes, run_command, start_command, write_file }
+import server/scenarios {
+  CommandResult, check_all_or_nothing, check_concurrent, read_file_bytes, run_command,
+  start_command, write_file,
+}
 import ./samples { audio, chap, ctoc, frame, picture, tag, title, zeros }
 
 // Runs a test's commands on a machine where ep.mp3 holds `file`.
@@ -133,5 +136,40 @@ test "remove turns a chapter's room into padding" with scenarios {
   with_episode(tag(major, listed + picture(major)) + audio(), () => {
     expect run_command("remove ep.mp3 c") == CommandResult { stdout: "removed chapter c\n" }
     expect read_file_bytes("ep.mp3") == tag(major, picture(major) + zeros(listed.size)) + audio()
+  })
+}
+
+// The first edit moves the audio, and the others fit in the padding.
+table Use | arguments: Str {
+  add     | "add ep.mp3 --start 30 --end 40 --id ad"
+  set     | "set ep.mp3 ch1 --title Hello"
+  remove  | "remove ep.mp3 ch2"
+  list    | "list ep.mp3"
+}
+
+test "two commands at once act as if one ran after the other" (first: Use, second: Use)
+    with scenarios {
+  with_episode(episode(4), () => check_concurrent(first.arguments, second.arguments))
+}
+
+test "whatever fails, the file is the old one or the new one" with scenarios {
+  with_episode(episode(3), () => check_all_or_nothing("set ep.mp3 ch1 --title {"x".repeat(99)}"))
+}
+
+test "a file with any one byte changed is either edited or left alone" (
+  position: u16,
+  byte: u8,
+  use: Use,
+) with scenarios {
+  var file = episode(each(3, 4))
+  file[Int(position) % (file.size - audio().size)] = byte
+  with_episode(file, () => {
+    ran = run_command(use.arguments)
+    after = read_file_bytes("ep.mp3") else panic("the file is still there")
+    if ran.exit_code == 0 {
+      expect after.ends_with(audio()) and run_command("list ep.mp3").exit_code == 0
+    } else {
+      expect ran.exit_code == 1 and not ran.stderr.is_empty() and after == file
+    }
   })
 }
