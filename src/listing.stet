@@ -5,7 +5,7 @@ import ./outlines { Outline }
 import ./timestamps { Timestamp }
 
 pub fn format(outline: Outline) -> Text {
-  count = outline.chapters.size.with_noun("chapter", "chapters")
+  count = outline.chapters.size.with_noun("chapter")
   chapters = outline.chapters.sorted_by(chapter => chapter.start)
   "{outline.version.title} tag with {count}\n"
     + section(["CHAPTER", "START", "END", "TITLE"], chapters.map(chapter_row))

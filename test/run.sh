@@ -22,6 +22,30 @@ printf '\377\373\220\000 the audio' > episode.mp3
 expect_exit 0 "$PROGRAM" list episode.mp3
 expect_text out 'no chapters'
 
+# An edit through a link changes the file that it leads to, which keeps its mode.
+mkdir show
+cp episode.mp3 show/real.mp3
+chmod 640 show/real.mp3
+ln -s show/real.mp3 link.mp3
+expect_exit 0 "$PROGRAM" add link.mp3 --start 0 --end 1:30 --title 'Café 🎙'
+test -L link.mp3
+test "$(ls -A show)" = real.mp3
+ls -l show/real.mp3 | grep -q '^-rw-r-----'
+tail -c 14 show/real.mp3 | cmp - episode.mp3
+expect_exit 0 "$PROGRAM" list show/real.mp3
+expect_text out '00:00:00.000  00:01:30.000  Café 🎙'
+
+expect_exit 2 "$PROGRAM" set link.mp3 ch1 --title "$(printf 'caf\351')"
+expect_text err 'UTF-8'
+
+# Edits that start at the same time are all kept.
+for second in 1 2 3 4 5 6 7 8; do
+  "$PROGRAM" add episode.mp3 --start "$second" --end 9 > /dev/null &
+done
+wait
+expect_exit 0 "$PROGRAM" list episode.mp3
+expect_text out 'with 8 chapters'
+
 expect_exit 3 "$PROGRAM" list missing
 expect_text err 'no such file or folder'
 
