@@ -7,7 +7,27 @@ import ./outlines { Outline }
 import ./refusal { Refusal }
 import ./tags { Tag }
 
+// The bytes of all the frames that are neither chapters nor tables of contents.
+spec fn unrecognized(tag: Tag) -> List<u8> {
+  frames.joined(
+    tag.frames.filter(
+      frame => frame.bytes[..4] != "CHAP".bytes and frame.bytes[..4] != "CTOC".bytes
+    )
+  )
+}
+
 pub fn rewrite(file: [u8], change: fn(edit Outline) fails Refusal) -> List<u8> {
+  // A player that skips the new tag finds the very same audio.
+  claim if succeeds { result[tags.tag_end(result)..] == file[tags.tag_end(file)..] }
+
+  // The tag keeps its version, and begins with its unrecognized frames, unchanged and in order.
+  claim if succeeds and result != file and tags.read(file) is some(old_tag) {
+    result[3] == file[3]
+      and result[10 + old_tag.extended.size..tags.tag_end(result)].starts_with(
+        unrecognized(old_tag)
+      )
+  }
+
   tag = tags.read(file) else first_tag(file)
   before = outlines.read(tag.header.version, tag.frames)
   _ = links.trace(before)
@@ -54,6 +74,13 @@ fn is_mpeg_audio(file: [u8]) -> Bool {
 }
 
 fn write_tag(tag: Tag, outline: Outline) -> List<u8> {
+  claim if succeeds {
+    result.size >= 10 + tag.extended.size
+      and tags.tag_end(result) == result.size
+      and result[3] == tag.header.version.major
+      and result[10 + tag.extended.size..].starts_with(unrecognized(tag))
+  }
+
   var contents = List<u8>()
   frames.write(edit contents, tag.frames.filter(frame => not outlines.is_outline_frame(frame)))
   frames.write(edit contents, outline.to_frames())

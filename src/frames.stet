@@ -27,8 +27,27 @@ pub type Frame { pub readonly bytes: List<u8> } where bytes.size >= header_size
 // Frames in a row, and the number of zero bytes after them.
 pub data Run { frames: List<Frame> = [], padding: Size = 0 }
 
+// The bytes of these frames, one after another.
+pub spec fn joined(frames: [Frame]) -> List<u8> { frames.flat_map(frame => frame.bytes) }
+
+// Read as `version` says, the frame's size field gives the size of its body.
+pub spec fn is_sized(version: Version, frame: Frame) -> Bool {
+  sizes.frame_size_value(version, frame.bytes[4..8]) == frame.bytes.size - 10
+}
+
+// `bytes` are exactly these frames, each as long as it says, and then nothing but zeros.
+pub spec fn splits_into(version: Version, bytes: [u8], frames: [Frame]) -> Bool {
+  bytes.starts_with(joined(frames))
+    and (every frame in frames { is_sized(version, frame) })
+    and (every at in joined(frames).size..bytes.size { bytes[at] == 0 })
+}
+
 pub fn Frame.new(version: Version, id: [u8], flags: u16, body: [u8]) -> Frame {
   require id.size == 4
+  claim succeeds == (body.size <= 268_435_455)
+  claim if succeeds {
+    is_sized(version, result) and result.bytes[..4] == id and result.bytes[10..] == body
+  }
 
   size = StoredSize.of(body.size) else fail too_large()
   var bytes = copy id
@@ -82,6 +101,9 @@ pub fn resynchronise(stored: [u8]) -> List<u8> {
 // Returns a frame that holds `contents`, to take the place of `original` if there is one.
 pub fn revise(version: Version, id: [u8], original: Frame?, contents: [u8], name: Str) -> Frame {
   require id.size == 4
+  claim if succeeds {
+    result == original or (is_sized(version, result) and result.body() == contents)
+  }
 
   frame = original else return Frame(version, id, 0, contents)
   if frame.contents(version, name) == contents { return frame }
@@ -97,8 +119,16 @@ pub fn revise(version: Version, id: [u8], original: Frame?, contents: [u8], name
 
 // Splits all of `bytes` into frames and padding. `place` names what holds them, for messages.
 pub fn read(version: Version, bytes: [u8], place: Str) -> Run {
+  claim if succeeds {
+    splits_into(version, bytes, result.frames)
+      and joined(result.frames).size + result.padding == bytes.size
+  }
+
   var frames = List<Frame>(), at = 0
   while at < bytes.size and bytes[at] != 0 {
+    invariant at <= bytes.size and bytes[..at] == joined(frames)
+    invariant every found in frames { is_sized(version, found) }
+
     frame = read_first(version, bytes[at..], "frame {frames.size + 1} of {place}")
     at += frame.bytes.size
     frames.push(frame)
@@ -113,6 +143,10 @@ pub fn read(version: Version, bytes: [u8], place: Str) -> Run {
 }
 
 fn read_first(version: Version, bytes: [u8], name: Str) -> Frame {
+  claim if succeeds {
+    bytes.starts_with(result.bytes) and is_sized(version, result)
+  }
+
   if bytes.size < header_size { fail Refusal.damaged("{name} is cut off inside its header") }
   if not bytes[..4].all(byte => byte is 'A'..='Z' | '0'..='9') {
     fail Refusal.damaged("{name} has no valid ID, so a size before it may be wrong")
@@ -130,5 +164,7 @@ fn read_first(version: Version, bytes: [u8], name: Str) -> Frame {
 }
 
 pub fn write(edit out: List<u8>, frames: [Frame]) {
+  claim out == old out + joined(frames)
+
   for frame in frames { out.extend(frame.bytes) }
 }

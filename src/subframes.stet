@@ -15,6 +15,8 @@ pub fn Subframes.new() -> Subframes { Subframes {} }
 
 // `owner` names the chapter or the table, for messages.
 pub fn read(version: Version, bytes: [u8], owner: Str) -> Subframes {
+  claim if succeeds { frames.splits_into(version, bytes, result.frames) }
+
   run = frames.read(version, bytes, owner)
   var title = ""
   if run.frames.first_where(frame => frame.has_id("TIT2")) is some(frame) {
@@ -26,6 +28,8 @@ pub fn read(version: Version, bytes: [u8], owner: Str) -> Subframes {
 }
 
 pub fn Subframes.write(self, edit out: List<u8>) {
+  claim out.starts_with(old out + frames.joined(@frames))
+
   frames.write(edit out, @frames)
   out.grow_by(@padding, 0)
 }
@@ -34,6 +38,10 @@ pub fn Subframes.has_unrecognized(self) -> Bool { @frames.any(frame => not frame
 
 // An empty title takes the title frame away.
 pub fn Subframes.set_title(edit self, version: Version, title: Str) {
+  // The other nested frames keep their bytes and their order.
+  claim @frames.filter(frame => frame.bytes[..4] != "TIT2".bytes)
+    == (old @frames).filter(frame => frame.bytes[..4] != "TIT2".bytes)
+
   if title == @title { return }
 
   var kept = @frames.filter(frame => not frame.has_id("TIT2"))

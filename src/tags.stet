@@ -18,6 +18,12 @@ pub data Header { version: Version, revision: u8, flags: u8, size: StoredSize }
 // `extended` is the whole extended header, or empty. `audio_start` is where the tag ends.
 pub data Tag { header: Header, extended: List<u8>, frames: List<Frame>, audio_start: Size }
 
+// Where the standard says that the audio starts: after the tag and its footer, if there's a tag.
+pub spec fn tag_end(file: [u8]) -> Int {
+  if file.size < 10 or file[..3] != "ID3".bytes { return 0 }
+  10 + (sizes.synchsafe_value(file[6..10]) else 0) + if (file[5] & 0x10) != 0 { 10 } else { 0 }
+}
+
 fn Header.has(self, flag: u8) -> Bool { (@flags & flag) != 0 }
 
 // The number of bytes that the whole tag takes up.
@@ -59,6 +65,23 @@ pub fn read_header(file: [u8]) -> Header? {
 
 // Reads the tag at the start of `file`, which needn't go on past the tag.
 pub fn read(file: [u8]) -> Tag? {
+  claim if succeeds {
+    tag_end(file) == (result?.audio_start else 0) and tag_end(file) <= file.size
+  }
+
+  // No frame is skipped or altered, and each size is read as the file's version byte says.
+  claim if succeeds and result is some(tag) {
+    tag.header.version.major == file[3]
+      and tag.header.flags == file[5]
+      and if (file[5] & 0x80) == 0 {
+        frames.splits_into(
+          tag.header.version,
+          file[10 + tag.extended.size..10 + tag.header.size],
+          tag.frames,
+        )
+      }
+  }
+
   header = try read_header(file)
   audio_start = header.tag_size()
   if audio_start > file.size {
@@ -102,6 +125,13 @@ fn extended_size(version: Version, body: [u8]) -> Size {
 
 // Returns the bytes of a tag like this one that holds `contents`, which are whole frames.
 pub fn Tag.write(self, contents: [u8]) -> List<u8> {
+  claim if succeeds {
+    result.size >= 10 + @extended.size
+      and tag_end(result) == result.size
+      and result[3] == @header.version.major
+      and result[10 + @extended.size..].starts_with(contents)
+  }
+
   if @header.has(unsynchronised_flag) { fail Refusal.unsafe("the tag is unsynchronised") }
 
   used = StoredSize.of(@extended.size + contents.size) else fail frames.too_large()
