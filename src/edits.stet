@@ -16,10 +16,24 @@ pub data NewChapter { start: u32, end: u32, title: Text = "", id: Id? = none, to
 // What's none stays as it is. An empty title takes the title away.
 pub data Changes { start: u32? = none, end: u32? = none, title: Text? = none }
 
+spec fn is_named(wanted: Edit, id: Id) -> Bool {
+  match wanted {
+    :add(_) => false
+    :set(named, _) | :remove(named) => named == id
+  }
+}
+
 // Makes the edit, and returns a line that says what was done. Many players show chapters in the
 // order that they're stored, so whatever was in time order is kept so. An order that somebody
 // chose is left alone.
 pub fn apply(edit outline: Outline, wanted: Edit) -> Text {
+  // No chapter is lost or changed, apart from the one that was named.
+  claim if succeeds {
+    every chapter in old outline.chapters {
+      is_named(wanted, chapter.id) or outline.chapters.has(chapter)
+    }
+  }
+
   starts_before = links.trace(outline)
   were_chapters_in_order = outline.chapters.map(chapter => chapter.start).is_sorted()
   tables_in_order = Set.of(

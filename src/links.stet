@@ -27,6 +27,7 @@ pub fn trace(outline: Outline) -> Starts {
   }
 
   listed_by = parents(outline)
+  var starts = Starts { by_id }
   var entries_left = outline.tables.map(toc => Int(toc.entries.size))
   var settled = outline.chapters.map(chapter => chapter.id)
   for toc in outline.tables {
@@ -36,7 +37,7 @@ pub fn trace(outline: Outline) -> Starts {
   while settled.pop() is some(id) {
     for index in listed_by.get(id) else continue {
       parent = outline.tables[index].id
-      by_id[parent] = min(by_id[parent], by_id[id])
+      starts.by_id[parent] = min(starts.of(parent), starts.of(id))
       entries_left[index] -= 1
       if entries_left[index] == 0 { settled.push(parent) }
     }
@@ -46,11 +47,15 @@ pub fn trace(outline: Outline) -> Starts {
     fail Refusal.damaged("table {outline.tables[index].id} leads to a table that contains itself")
   }
 
-  Starts { by_id }
+  starts
 }
 
 // For each ID that's listed, the position of the table that lists it, once for each entry.
 pub fn parents(outline: Outline) -> Map<Id, List<Size>> {
+  claim every _, positions in result {
+    every index in positions { index < outline.tables.size }
+  }
+
   var found = Map<Id, List<Size>>()
   for index, toc in outline.tables {
     for entry in toc.entries { found.get_or_insert(entry, []).push(index) }

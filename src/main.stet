@@ -1,4 +1,6 @@
 // The command line, and all of the program's input and output.
+must only panic explicitly
+
 import cli
 import io
 import system
@@ -11,6 +13,9 @@ import ./outlines
 import ./refusal { Refusal }
 import ./tags
 import ./timestamps { Timestamp }
+
+// `io.update` is the only way that a file is written, and it saves nothing if its closure fails.
+claim never uses files except [files.read, io.update]
 
 // Lists and edits the podcast chapters in a file's ID3v2.3 or ID3v2.4 tag.
 type Command =
