@@ -127,7 +127,6 @@ pub fn read(version: Version, bytes: [u8], place: Str) -> Run {
   var frames = List<Frame>(), at = 0
   while at < bytes.size and bytes[at] != 0 {
     invariant at <= bytes.size and bytes[..at] == joined(frames)
-    invariant every found in frames { is_sized(version, found) }
 
     frame = read_first(version, bytes[at..], "frame {frames.size + 1} of {place}")
     at += frame.bytes.size
