@@ -15,3 +15,29 @@
 4. If my tag is damaged or can't be rewritten safely, I'm told why, and my file is left alone.
 5. An edit changes only what I asked for, and the table of contents stays in step with it.
 6. A crash, a full disk or a second edit at the same time never leaves half a file or loses an edit.
+
+## Other rules
+
+- An edit writes the other frames first, then the tables, then the chapters. One that changes
+  nothing leaves the file as it is.
+- A tag keeps its size while its frames fit, even if none is left. Otherwise it grows, with 1,024
+  bytes of padding. A tag with a footer has no padding.
+- A file with no tag gets a 2.3 tag, but only if it starts with MP3 or AAC audio.
+- A chapter's byte offsets count from the start of the file, so they move with the audio. One that
+  doesn't point into the audio is left alone. Changing a time drops the offset that went with it.
+- Chapters may overlap, leave gaps or have no length. No edit makes one end before it starts, but
+  one that already does can be listed and mended. Times aren't compared with the audio's length.
+- Chapter frames and ordered tables that were in time order stay so. In any other order, a new
+  chapter goes last and nothing moves.
+- The first table lists all of the tag's chapters. If there's only one table, `add` uses it even if
+  it isn't marked top-level. If there are several and not exactly one is, `add` needs `--table`.
+- A table that loses its last entry is removed, title and all, unless it holds unrecognized frames.
+- Damage includes data in the padding, a 2.4 tag with 2.3 sizes, a title that isn't valid text, an
+  ID that's used twice, an entry that names nothing, and tables that form a loop. For the last
+  three, `list` prints what's there before it fails.
+- A frame that an edit changes loses its read-only flag, as the standard asks.
+- A title is written as UTF-8 in 2.4, and as Latin-1 or else UTF-16 in 2.3. It can't hold control
+  characters. All four encodings are read in both versions.
+- If a chapter has several titles, the first is shown, and a new one replaces them all. Several
+  values in one 2.4 title are shown with " / " between them.
+- An ID is shown and typed with %XX for a space, a percent sign or a byte that isn't visible ASCII.
