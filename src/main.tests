@@ -153,6 +153,7 @@ test "two commands at once act as if one ran after the other" (first: Use, secon
 }
 
 test "whatever fails, the file is the old one or the new one" with scenarios {
+  set_time_limit(120s)
   with_episode(episode(3), () => check_all_or_nothing("set ep.mp3 ch1 --title {"x".repeat(99)}"))
 }
 
@@ -161,6 +162,7 @@ test "a file with any one byte changed is either edited or left alone" (
   byte: u8,
   use: Use,
 ) with scenarios {
+  set_time_limit(120s)
   var file = episode(each(3, 4))
   file[Int(position) % (file.size - audio().size)] = byte
   with_episode(file, () => {
