@@ -78,6 +78,25 @@ test "a new title replaces the old ones, and the other nested frames stay" {
     == chap(4, "a", 9, 0, others, offsets: (1, 2))
 }
 
+test "a new title replaces all the old ones, even if it's the one that was shown" {
+  (titles, wanted) = each(
+    (title(4, "A") + title(4, "B"), "A"),
+    (title(4, "A") + title(4, "A"), "A"),
+    (title(4, "") + title(4, "B"), ""),
+    (title(4, ""), ""),
+    (frame(4, "TIT2", [3, 'A', 0, 'B']), "A / B"),
+  )
+  left = if wanted.is_empty() { zeros(0) } else { title(4, wanted) }
+  change: Edit = :set(id("a"), Changes { title: wanted })
+  expect edited(chap(4, "a", 0, 1, titles), change) == chap(4, "a", 0, 1, left)
+  expect edited(ctoc(4, "a", "", titles), change) == ctoc(4, "a", "", left)
+}
+
+test "a sole title that's already right keeps its encoding and its place" {
+  stored = chap(4, "a", 0, 1, picture(4) + frame(4, "TIT2", concat([[0], "A / B", [0]])))
+  expect edited(stored, :set(id("a"), Changes { title: "A / B" })) == stored
+}
+
 test "a table can be given a title, but not a time" {
   stored = ctoc(4, "toc", "a b", picture(4)) + two_chapters()
   expect edited(stored, :set(id("toc"), Changes { title: "All" }))

@@ -42,7 +42,7 @@ pub fn Subframes.set_title(edit self, version: Version, title: Str) {
   claim @frames.filter(frame => frame.bytes[..4] != "TIT2".bytes)
     == (old @frames).filter(frame => frame.bytes[..4] != "TIT2".bytes)
 
-  if title == @title { return }
+  if @has_sole_title(version, title) { return }
 
   var kept = @frames.filter(frame => not frame.has_id("TIT2"))
   if not title.is_empty() {
@@ -56,4 +56,12 @@ pub fn Subframes.set_title(edit self, version: Version, title: Str) {
 
   @frames = kept
   @title = title
+}
+
+// What's shown can't tell us this, since it leaves out later titles and joins one title's values.
+fn Subframes.has_sole_title(self, version: Version, title: Str) -> Bool {
+  not title.is_empty()
+    and title == @title
+    and @frames.filter(frame => frame.has_id("TIT2")) is [only]
+    and text_frames.values(version, only.contents(version, "the old title"))?.size == 1
 }

@@ -6,9 +6,12 @@ const utf_16_with_mark: u8 = 1
 const utf_16_big_endian: u8 = 2
 const utf_8: u8 = 3
 
+// The text as it's shown, or none if the body isn't valid text.
+pub fn decode(version: Version, body: [u8]) -> Text? { (try values(version, body)).join(" / ") }
+
 // Returns none if the body isn't valid text. Encodings 2 and 3 belong to 2.4, but they're read in
 // 2.3 too, since many programs write them there and their meaning is clear.
-pub fn decode(version: Version, body: [u8]) -> Text? {
+pub fn values(version: Version, body: [u8]) -> List<Text>? {
   encoding = try body.first()
   stored = body[1..]
   text = if encoding == latin_1 {
@@ -23,8 +26,8 @@ pub fn decode(version: Version, body: [u8]) -> Text? {
 
   // A zero ends the text in 2.3, and separates several values in 2.4.
   match version {
-    :v2_3 => text.cut(0).0
-    :v2_4 => text.split(0).filter(value => not value.is_empty()).join(" / ")
+    :v2_3 => [copy text.cut(0).0]
+    :v2_4 => text.split(0).filter(value => not value.is_empty()).map(value => copy value)
   }
 }
 
