@@ -35,6 +35,9 @@
 - Damage includes data in the padding, a 2.4 tag with 2.3 sizes, a title that isn't valid text, an
   ID that's used twice, an entry that names nothing, and tables that form a loop. For the last
   three, `list` prints what's there before it fails.
+- A tag is damaged too if a whole frame or a footer comes right after its end, since its header
+  must have left that out. The start of a WAV or another known format doesn't count as a frame.
+  Anything else there, even zeros, is kept as audio.
 - A frame that an edit changes loses its read-only flag, as the standard asks.
 - A title is written as UTF-8 in 2.4, and as Latin-1 or else UTF-16 in 2.3. It can't hold control
   characters. All four encodings are read in both versions.

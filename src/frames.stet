@@ -4,7 +4,7 @@ import ./refusal { Refusal }
 import ./sizes { StoredSize, Version }
 
 // Four bytes of ID, four of size and two of flags.
-const header_size = 10
+pub const header_size = 10
 
 // What a frame's flags mean in each version. The low byte says how its body is stored.
 table Flag         | in_2_3: u16 | in_2_4: u16 {
@@ -147,7 +147,7 @@ fn read_first(version: Version, bytes: [u8], name: Str) -> Frame {
   }
 
   if bytes.size < header_size { fail Refusal.damaged("{name} is cut off inside its header") }
-  if not bytes[..4].all(byte => byte is 'A'..='Z' | '0'..='9') {
+  if not is_valid_id(bytes[..4]) {
     fail Refusal.damaged("{name} has no valid ID, so a size before it may be wrong")
   }
 
@@ -160,6 +160,14 @@ fn read_first(version: Version, bytes: [u8], name: Str) -> Frame {
   }
 
   Frame { bytes: bytes[..header_size + size] }
+}
+
+fn is_valid_id(id: [u8]) -> Bool { id.all(byte => byte is 'A'..='Z' | '0'..='9') }
+
+// If `bytes` start with what could be a frame's header, returns the size of that whole frame.
+pub fn announced_size(version: Version, bytes: [u8]) -> Size? {
+  if bytes.size < header_size or not is_valid_id(bytes[..4]) { return none }
+  header_size + try StoredSize.of(try version.read_frame_size(bytes[4..8]))
 }
 
 pub fn write(edit out: List<u8>, frames: [Frame]) {

@@ -59,9 +59,11 @@ fn is_title(text: Str) -> Bool {
 // Reads no further than it has to, since the audio may be hundreds of megabytes.
 fn read_tag(path: Path) -> tags.Tag? {
   var input = io.reader(path)
-  _ = input.fill(tags.header_size)
-  header = try tags.read_header(input.buffered())
-  _ = input.fill(header.tag_size())
+  loop {
+    needed = tags.bytes_needed(input.buffered())
+    if input.buffered().size >= needed or input.fill(needed) < needed { break }
+  }
+
   tags.read(input.buffered())
 }
 

@@ -110,6 +110,22 @@ test "a refused edit says why, and leaves the file alone" with scenarios {
   })
 }
 
+test "every command refuses a tag whose size leaves out its chapters" with scenarios {
+  // The second table is longer than `list` reads at once.
+  nested = frame(3, "PRIV", zeros(each(0, 200_000)))
+  left_out = ctoc(3, "toc", "ch1 ch2", nested) + chap(3, "ch1", 0, 1) + chap(3, "ch2", 1, 2)
+  file = tag(3, title(3, "Episode 1")) + left_out + audio()
+  with_episode(file, () => {
+    for use in Use.all {
+      expect run_command(use.arguments) == refused(
+        "the tag is damaged: a frame (CTOC) comes after its end, so its size may be too small"
+      )
+    }
+
+    expect read_file_bytes("ep.mp3") == file
+  })
+}
+
 test "an edit doesn't create a missing file" with scenarios {
   with_episode(audio(), () => {
     expect run_command("add x --start 0 --end 1")

@@ -12,6 +12,9 @@ const footer_flag: u8 = 0x10
 // A tag that has to grow gets this much padding, so that the next few edits needn't move the audio.
 const spare_room = 1024
 
+// WAV, AIFF, AAC, True Audio, Musepack and an APE tag begin with what looks like a frame's ID.
+const other_formats: List<Text> = ["RIFF", "FORM", "ADIF", "TTA1", "MPCK", "APET"]
+
 // `size` counts what lies between the header and the footer.
 pub data Header { version: Version, revision: u8, flags: u8, size: StoredSize }
 
@@ -63,7 +66,34 @@ pub fn read_header(file: [u8]) -> Header? {
   Header { version, revision: file[4], flags, size }
 }
 
-// Reads the tag at the start of `file`, which needn't go on past the tag.
+// How much of a file `read` needs, as far as `start`, the part that's at hand, can tell: the tag,
+// and enough after it to see whether a frame follows.
+pub fn bytes_needed(start: [u8]) -> Int {
+  header = read_header(start) else return header_size
+  after = start.slice(header.tag_size(), start.size) else []
+  header.tag_size() + (stray_frame_size(header.version, after) else frames.header_size)
+}
+
+// If what comes after the tag starts like a frame, returns the size of that frame.
+fn stray_frame_size(version: Version, after: [u8]) -> Size? {
+  if other_formats.any(marker => after.starts_with(marker)) { return none }
+  frames.announced_size(version, after)
+}
+
+// A tag whose size stops short between two frames is sound in itself. Only what follows it shows
+// the damage, and an edit would leave that between the new tag and the audio.
+fn check_nothing_is_left_out(header: Header, after: [u8]) {
+  if stray_frame_size(header.version, after) is some(size) and size <= after.size {
+    id = after[..4].utf8_lossy()
+    fail Refusal.damaged("a frame ({id}) comes after its end, so its size may be too small")
+  }
+
+  if after.starts_with(Header { ..header, flags: header.flags | footer_flag }.bytes("3DI")) {
+    fail Refusal.damaged("it has a footer that its header leaves out")
+  }
+}
+
+// Reads the tag at the start of `file`, which needn't go on past `bytes_needed`.
 pub fn read(file: [u8]) -> Tag? {
   claim if succeeds {
     tag_end(file) == (result?.audio_start else 0) and tag_end(file) <= file.size
@@ -108,6 +138,7 @@ pub fn read(file: [u8]) -> Tag? {
     for edit frame in run.frames { frame.mark_unsynchronised() }
   }
 
+  check_nothing_is_left_out(header, file[audio_start..])
   Tag { header, extended: body[..frames_start], frames: run.frames, audio_start }
 }
 

@@ -88,6 +88,35 @@ test "a size that reaches into the audio is damage" {
   )
 }
 
+test "a size that stops short between two frames is damage" {
+  major = each(3, 4)
+  inside = each(zeros(0), frame(major, "TIT2", "x"))
+  outside = frame(major, "XYZ1", zeros(each(0, 300))) + each(zeros(0), audio())
+  expect read(tag(major, inside) + outside) fails :damaged(
+    "a frame (XYZ1) comes after its end, so its size may be too small"
+  )
+}
+
+test "a footer whose flag is lost is damage" {
+  var file = tag(4, frame(4, "TIT2", "x"), flags: 0x10) + audio()
+  file[5] = 0
+  expect read(file) fails :damaged("it has a footer that its header leaves out")
+}
+
+test "what else may follow a tag isn't taken for one of its frames" {
+  major = each(3, 4)
+  for after in [
+    zeros(50) + audio(),
+    tag(major, frame(major, "TIT2", "x")),
+    concat(["RIFF", [0, 0, 1, 0], "WAVE", zeros(65_532)]),
+    concat(["TAGA TITLE", zeros(118)]),
+    concat(["AUDIO DATA", audio()]),
+    concat(["3DI"]),
+  ] {
+    expect read(tag(major, []) + after)?.audio_start == 10
+  }
+}
+
 test "an unsynchronised tag is read, but not rewritten" {
   // A frame's size counts the added zero in 2.4, and not in 2.3.
   old_style = tag(3, concat(["PRIV", number(2), [0, 0, 0xff, 0, 0xe0]]), flags: 0x80)
