@@ -53,6 +53,15 @@ test "damage is explained" {
   )
 }
 
+test "a size that takes in the next chapter or table is damage" {
+  expect chapter_in(chap(4, "c1", 0, 1, title(4, "One") + chap(4, "c2", 1, 2))) fails :damaged(
+    "chapter c1 has a chapter or a table inside it, so its size may be too large"
+  )
+  expect table_in(ctoc(4, "toc", "c1", ctoc(4, "best", "c1"))) fails :damaged(
+    "table toc has a chapter or a table inside it, so its size may be too large"
+  )
+}
+
 test "nested sizes follow the tag's version too" {
   expect chapter_in(chap(4, "c1", 0, 1, title(3, "x".repeat(199)))) fails :damaged(
     "the size of frame 1 of chapter c1 (TIT2) isn't in seven bits per byte"

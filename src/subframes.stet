@@ -18,6 +18,12 @@ pub fn read(version: Version, bytes: [u8], owner: Str) -> Subframes {
   claim if succeeds { frames.splits_into(version, bytes, result.frames) }
 
   run = frames.read(version, bytes, owner)
+
+  // These belong at the top of the tag. Here they'd be hidden, and be removed with their owner.
+  if run.frames.any(frame => frame.has_id("CHAP") or frame.has_id("CTOC")) {
+    fail Refusal.damaged("{owner} has a chapter or a table inside it, so its size may be too large")
+  }
+
   var title = ""
   if run.frames.first_where(frame => frame.has_id("TIT2")) is some(frame) {
     title = text_frames.decode(version, frame.contents(version, "the title of {owner}"))
