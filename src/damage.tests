@@ -1,0 +1,76 @@
+// Damages each byte of some good tags, to see that damage is never taken for a good tag.
+import ./links
+import ./model
+import ./outlines { Outline }
+import ./samples { audio, chap, ctoc, frame, number, tag, title, zeros }
+import ./tags
+
+type Sample = plain_2_3 | plain_2_4 | extended_2_3 | extended_with_footer
+
+fn Sample.file(self) -> List<u8> {
+  stored = match self {
+    :plain_2_3 => tag(3, sample_frames(3) + zeros(3))
+    :plain_2_4 => tag(4, sample_frames(4))
+    :extended_2_3 => tag(3, number(6) + zeros(6) + sample_frames(3), flags: 0x40)
+    :extended_with_footer => tag(4, number(6) + [1, 0] + sample_frames(4), flags: 0x50)
+  }
+
+  stored + audio()
+}
+
+// No table lists chapter c, so no broken link would show that it was hidden.
+fn sample_frames(major: Int) -> List<u8> {
+  concat([
+    title(major, "E"),
+    ctoc(major, "t", "a b"),
+    chap(major, "a", 0, 1, title(major, "A") + frame(major, "WXXX", "w"), offsets: (200, 205)),
+    chap(major, "b", 1, 2, frame(major, "TIT2", [1, 0xff, 0xfe, 0x3c, 0xd8, 0x99, 0xdf])),
+    chap(major, "c", 2, 3),
+  ])
+}
+
+// What `list` would show, or none if it finds no tag or refuses it.
+fn listed(file: [u8]) -> Outline? {
+  {
+    found = try tags.read(file)
+    outline = outlines.read(found.header.version, found.frames)
+    _ = links.trace(outline)
+    outline
+  } catch _ {
+    none
+  }
+}
+
+test "with any one byte changed, a tag is read just when the model finds it good" {
+  set_time_limit(120s)
+  good = each(Sample.all).file()
+  for position in 0..good.size - audio().size {
+    var file = copy good
+    for byte in 0..=255 {
+      file[position] = u8(byte)
+      shown = listed(file).map(outline => outline.chapters.map(chapter => {
+        (chapter.id.bytes, (Int(chapter.start), Int(chapter.end)), chapter.subframes.title)
+      }))
+
+      expected = model.parse(file).map(episode => episode.chapters.map(chapter => {
+        values = chapter.title_values(episode.major) else panic("a good tag's titles are valid")
+        (chapter.id, chapter.times, values.join(" / "))
+      }))
+
+      expect (position, byte, shown) == (position, byte, expected)
+    }
+  }
+}
+
+// This doesn't ask the model, which could share a blind spot with the program.
+test "no size in the tag's header hides a chapter or leaves more than zeros before the audio" {
+  good = each(Sample.all).file()
+  for size in 0..good.size {
+    file = concat([good[..6], number(size, 128), good[10..]])
+    if listed(file) is some(outline) {
+      expect outline == listed(good)
+      end = tags.read(file)?.audio_start else panic("it was listed")
+      expect file[end..] == zeros(file.size - end - audio().size) + audio()
+    }
+  }
+}
