@@ -1,6 +1,10 @@
 // Damages each byte of some good tags, to see that damage is never taken for a good tag.
+import ./edits { Changes, Edit, NewChapter }
+import ./episodes
+import ./ids { Id }
 import ./links
 import ./model
+import ./model_edits
 import ./outlines { Outline }
 import ./samples { audio, chap, ctoc, frame, number, tag, title, zeros }
 import ./tags
@@ -58,6 +62,30 @@ test "with any one byte changed, a tag is read just when the model finds it good
       }))
 
       expect (position, byte, shown) == (position, byte, expected)
+    }
+  }
+}
+
+test "with any one byte changed, an edit gives the model's bytes or is refused with it" {
+  set_time_limit(120s)
+  good = each(Sample.all).file()
+  id = Id.read("a") else panic("a valid ID")
+  wanted: Edit = each(
+    Edit.add(NewChapter { start: 1, end: 2 }),
+    Edit.set(id, Changes { end: 5, title: "Zoë" }),
+    Edit.remove(id),
+  )
+  for position in 0..good.size - audio().size {
+    var file = copy good
+    for byte in 0..=255 {
+      file[position] = u8(byte)
+      after = some(
+        episodes.rewrite(file, (edit outline) => _ = edits.apply(edit outline, wanted))
+      ) catch _ {
+        none
+      }
+
+      expect (position, byte, after) == (position, byte, model_edits.edited(file, wanted))
     }
   }
 }

@@ -3,6 +3,8 @@ import server/scenarios {
   CommandResult, check_all_or_nothing, check_concurrent, read_file_bytes, run_command,
   start_command, write_file,
 }
+import ./model
+import ./model_edits
 import ./samples { audio, chap, ctoc, frame, picture, tag, title, zeros }
 
 // Runs a test's commands on a machine where ep.mp3 holds `file`.
@@ -163,6 +165,22 @@ table Use | arguments: Str {
   list    | "list ep.mp3"
 }
 
+// What the model says that `file` should hold after the command, or none if it should be refused.
+fn Use.expected(self, file: [u8]) -> List<u8>? {
+  wanted: Edit = match self {
+    :add => :add(edits.NewChapter { start: 30_000, end: 40_000, id: Id.read("ad") })
+    :set => :set(try Id.read("ch1"), edits.Changes { title: "Hello" })
+    :remove => :remove(try Id.read("ch2"))
+    :list => return if file.starts_with("ID3") and model.parse(file) is none {
+      none
+    } else {
+      copy file
+    }
+  }
+
+  model_edits.edited(file, wanted)
+}
+
 test "two commands at once act as if one ran after the other" (first: Use, second: Use)
     with scenarios {
   with_episode(episode(4), () => check_concurrent(first.arguments, second.arguments))
@@ -173,7 +191,7 @@ test "whatever fails, the file is the old one or the new one" with scenarios {
   with_episode(episode(3), () => check_all_or_nothing("set ep.mp3 ch1 --title {"x".repeat(99)}"))
 }
 
-test "a file with any one byte changed is either edited or left alone" (
+test "a file with any one byte changed is edited as the model says, or left alone" (
   position: u16,
   byte: u8,
   use: Use,
@@ -185,8 +203,10 @@ test "a file with any one byte changed is either edited or left alone" (
     ran = run_command(use.arguments)
     after = read_file_bytes("ep.mp3") else panic("the file is still there")
     if ran.exit_code == 0 {
+      expect after == use.expected(file)
       expect after.ends_with(audio()) and run_command("list ep.mp3").exit_code == 0
     } else {
+      expect use.expected(file) is none
       expect ran.exit_code == 1 and not ran.stderr.is_empty() and after == file
     }
   })
