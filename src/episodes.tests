@@ -1,5 +1,6 @@
 import ./edits { Changes, NewChapter }
 import ./ids { Id }
+import ./model
 import ./samples { audio, chap, ctoc, frame, picture, tag, title, zeros }
 import ./subframes { Subframes }
 
@@ -147,7 +148,13 @@ test "any run of edits matches the model, byte for byte" (steps: List<Step>, sou
   var room = model_frames(major, chapters).size
   var file = tag(major, model_frames(major, chapters)) + sound
   for step in steps {
-    if model_step(chapters, step) is some(next) {
+    if model.parse(file) is none {
+      // The sound starts with a whole frame or a footer, so the tag seems to have been cut short.
+      expect rewrite(
+        file,
+        (edit outline) => _ = edits.apply(edit outline, step.to_edit()),
+      ) fails :damaged(_)
+    } else if model_step(chapters, step) is some(next) {
       chapters = next
       body = model_frames(major, chapters)
       if body.size > room { room = body.size + 1024 }
