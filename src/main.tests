@@ -148,6 +148,23 @@ test "set writes a long title's size, and its chapter's, as the version says" wi
   })
 }
 
+test "each option reaches the edit" with scenarios {
+  tables = ctoc(4, "toc", "part") + ctoc(4, "part", "c", flags: 1)
+  with_episode(tag(4, tables + chap(4, "c", 0, 9000, title(4, "Old")), flags: 0x10), () => {
+    expect run_command("add ep.mp3 --start 1 --end 2 --id ad --table part --title Zoë")
+      == CommandResult { stdout: "added chapter ad\n" }
+    expect run_command("set ep.mp3 c --start 3 --title ''")
+      == CommandResult { stdout: "updated c\n" }
+    body = concat([
+      ctoc(4, "toc", "part"),
+      ctoc(4, "part", "ad c", flags: 1),
+      chap(4, "ad", 1000, 2000, title(4, "Zoë")),
+      chap(4, "c", 3000, 9000),
+    ])
+    expect read_file_bytes("ep.mp3") == tag(4, body, flags: 0x10)
+  })
+}
+
 test "remove turns a chapter's room into padding" with scenarios {
   major = each(3, 4)
   listed = ctoc(major, "toc", "c") + chap(major, "c", 0, 1)
