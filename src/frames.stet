@@ -35,10 +35,18 @@ pub spec fn is_sized(version: Version, frame: Frame) -> Bool {
   sizes.frame_size_value(version, frame.bytes[4..8]) == frame.bytes.size - 10
 }
 
+pub spec fn is_frame_id(id: [u8]) -> Bool {
+  every byte in id { 'A' <= byte <= 'Z' or '0' <= byte <= '9' }
+}
+
+pub spec fn is_valid(version: Version, frame: Frame) -> Bool {
+  is_frame_id(frame.bytes[..4]) and is_sized(version, frame)
+}
+
 // `bytes` are exactly these frames, each as long as it says, and then nothing but zeros.
 pub spec fn splits_into(version: Version, bytes: [u8], frames: [Frame]) -> Bool {
   bytes.starts_with(joined(frames))
-    and (every frame in frames { is_sized(version, frame) })
+    and (every frame in frames { is_valid(version, frame) })
     and (every at in joined(frames).size..bytes.size { bytes[at] == 0 })
 }
 
@@ -124,13 +132,37 @@ pub fn read(version: Version, bytes: [u8], place: Str) -> Run {
       and joined(result.frames).size + result.padding == bytes.size
   }
 
+  // Any row of valid frames is accepted, and is split just where it was joined.
+  claim every row: List<Frame> {
+    if splits_into(version, bytes, row) { succeeds and result.frames == row }
+  }
+
   var frames = List<Frame>(), at = 0
   while at < bytes.size and bytes[at] != 0 {
     invariant at <= bytes.size and bytes[..at] == joined(frames)
+    invariant every row: List<Frame> {
+      if splits_into(version, bytes, row) { frames.is_prefix_of(row) }
+    }
+
+    prove every row: List<Frame> {
+      if splits_into(version, bytes, row) {
+        frames.size < row.size
+          and is_valid(version, row[frames.size])
+          and bytes[at..].starts_with(row[frames.size].bytes)
+      }
+    } by {
+      what_comes_next(version, bytes, row, frames.size)
+    }
 
     frame = read_first(version, bytes[at..], "frame {frames.size + 1} of {place}")
     at += frame.bytes.size
     frames.push(frame)
+  }
+
+  prove every row: List<Frame> {
+    if splits_into(version, bytes, row) { frames == row }
+  } by {
+    what_comes_next(version, bytes, row, frames.size)
   }
 
   // Anything else here could be frames that a wrong size has hidden, so it mustn't be overwritten.
@@ -141,9 +173,32 @@ pub fn read(version: Version, bytes: [u8], place: Str) -> Run {
   Run { frames, padding: bytes.size - at }
 }
 
+// After the first `count` frames of a row comes its next frame, or else its padding.
+proof fn what_comes_next(version: Version, bytes: [u8], row: [Frame], count: Int) {
+  require splits_into(version, bytes, row), 0 <= count <= row.size
+
+  spec at = joined(row[..count]).size
+  claim if count < row.size {
+    at < bytes.size and bytes[at] != 0 and bytes[at..].starts_with(row[count].bytes)
+  } else {
+    at == bytes.size or bytes[at] == 0
+  }
+
+  if count < row.size {
+    prove row == row[..count] + [row[count]] + row[count + 1..]
+    prove joined(row) == joined(row[..count]) + row[count].bytes + joined(row[count + 1..])
+    prove is_valid(version, row[count])
+    prove row[count].bytes[..4][0] != 0
+  }
+}
+
 fn read_first(version: Version, bytes: [u8], name: Str) -> Frame {
   claim if succeeds {
-    bytes.starts_with(result.bytes) and is_sized(version, result)
+    bytes.starts_with(result.bytes) and is_valid(version, result)
+  }
+
+  claim every frame: Frame {
+    if is_valid(version, frame) and bytes.starts_with(frame.bytes) { succeeds and result == frame }
   }
 
   if bytes.size < header_size { fail Refusal.damaged("{name} is cut off inside its header") }
@@ -162,7 +217,11 @@ fn read_first(version: Version, bytes: [u8], name: Str) -> Frame {
   Frame { bytes: bytes[..header_size + size] }
 }
 
-fn is_valid_id(id: [u8]) -> Bool { id.all(byte => byte is 'A'..='Z' | '0'..='9') }
+fn is_valid_id(id: [u8]) -> Bool {
+  claim result == is_frame_id(id)
+
+  id.all(byte => byte is 'A'..='Z' | '0'..='9')
+}
 
 // If `bytes` start with what could be a frame's header, returns the size of that whole frame.
 pub fn announced_size(version: Version, bytes: [u8]) -> Size? {
