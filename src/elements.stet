@@ -34,11 +34,41 @@ pub data Table {
   original: Frame? = none,
 }
 
+spec fn id_bytes(id: Id) -> List<u8> { id.bytes + [0] }
+
+// What the addendum says that this chapter's frame holds.
+pub spec fn Chapter.stored(self) -> List<u8> {
+  id_bytes(@id)
+    + big_endian_bytes(@start, 4)
+    + big_endian_bytes(@end, 4)
+    + big_endian_bytes(@start_offset, 4)
+    + big_endian_bytes(@end_offset, 4)
+    + @subframes.stored()
+}
+
+// What the addendum says that this table's frame holds.
+pub spec fn Table.stored(self) -> List<u8> {
+  id_bytes(@id)
+    + [@flags, u8(@entries.size % 256)]
+    + @entries.flat_map(id_bytes)
+    + @subframes.stored()
+}
+
+pub spec fn Chapter.is_in(self, version: Version, frame: Frame) -> Bool {
+  frames.held(version, frame) == @stored()
+}
+
+pub spec fn Table.is_in(self, version: Version, frame: Frame) -> Bool {
+  @entries.size <= 255 and frames.held(version, frame) == @stored()
+}
+
 pub fn Table.is_top_level(self) -> Bool { (@flags & top_level_flag) != 0 }
 
 pub fn Table.is_ordered(self) -> Bool { (@flags & ordered_flag) != 0 }
 
 pub fn read_chapter(version: Version, frame: Frame) -> Chapter {
+  claim if succeeds { result.is_in(version, frame) and result.original == frame }
+
   contents = frame.contents(version, "a chapter")
   var input = cursor.new(contents)
   id = read_id(edit input) catch _ { fail Refusal.damaged("a chapter is cut off inside its ID") }
@@ -56,6 +86,8 @@ pub fn read_chapter(version: Version, frame: Frame) -> Chapter {
 }
 
 pub fn Chapter.to_frame(self, version: Version) -> Frame {
+  claim if succeeds { @is_in(version, result) }
+
   var contents = List<u8>()
   write_id(edit contents, @id)
   for number in [@start, @end, @start_offset, @end_offset] { contents.put_be32(number) }
@@ -64,6 +96,8 @@ pub fn Chapter.to_frame(self, version: Version) -> Frame {
 }
 
 pub fn read_table(version: Version, frame: Frame) -> Table {
+  claim if succeeds { result.is_in(version, frame) and result.original == frame }
+
   contents = frame.contents(version, "a table of contents")
   var input = cursor.new(contents)
   id = read_id(edit input) catch _ { fail Refusal.damaged("a table is cut off inside its ID") }
@@ -76,6 +110,8 @@ pub fn read_table(version: Version, frame: Frame) -> Table {
 }
 
 pub fn Table.to_frame(self, version: Version) -> Frame {
+  claim if succeeds { @is_in(version, result) }
+
   count = u8.of(@entries.size)
     else fail Refusal.bad_edit("table {@id} would have more than the 255 entries that ID3v2 allows")
   var contents = List<u8>()
@@ -87,6 +123,11 @@ pub fn Table.to_frame(self, version: Version) -> Frame {
 }
 
 fn read_entries(edit input: cursor.Cursor) -> List<Id> {
+  claim if succeeds {
+    result.size <= 255
+      and old input.rest == [u8(result.size)] + result.flat_map(id_bytes) + input.rest
+  }
+
   count = input.u8()
   var entries = List<Id>()
   for _ in 0..count { entries.push(read_id(edit input)) }
@@ -94,10 +135,14 @@ fn read_entries(edit input: cursor.Cursor) -> List<Id> {
 }
 
 fn read_id(edit input: cursor.Cursor) -> Id {
+  claim if succeeds { old input.rest == id_bytes(result) + input.rest }
+
   Id.from_bytes(input.bytes_until(0)) else panic("the bytes stop before the first zero")
 }
 
 fn write_id(edit out: List<u8>, id: Id) {
+  claim out == old out + id_bytes(id)
+
   out.extend(id.bytes)
   out.push(0)
 }

@@ -50,11 +50,40 @@ pub spec fn splits_into(version: Version, bytes: [u8], frames: [Frame]) -> Bool 
     and (every at in joined(frames).size..bytes.size { bytes[at] == 0 })
 }
 
+spec fn resynchronised(stored: [u8]) -> List<u8> {
+  last = stored.last() else return []
+  before = stored[..stored.size - 1]
+  if last == 0 and before.last() == 0xff {
+    resynchronised(before)
+  } else {
+    resynchronised(before) + [last]
+  }
+}
+
+// What a frame holds, or none if it can't be read. For most frames, that's just the body.
+pub spec fn held(version: Version, frame: Frame) -> List<u8>? {
+  opaque
+
+  claim if frame.bytes[9] == 0 { result == frame.bytes[10..] }
+
+  format = frame.bytes[9]
+  (unreadable, grouped) = if version == :v2_3 { (u8(0xdf), u8(0x20)) } else { (u8(0xbc), u8(0x40)) }
+  if (format & unreadable) != 0 { return none }
+
+  body = if (format & 2) != 0 { resynchronised(frame.bytes[10..]) } else { frame.bytes[10..] }
+  skipped = (if (format & grouped) != 0 { 1 } else { 0 }) + if (format & 1) != 0 { 4 } else { 0 }
+  if body.size < skipped { none } else { body[skipped..] }
+}
+
 pub fn Frame.new(version: Version, id: [u8], flags: u16, body: [u8]) -> Frame {
   require id.size == 4
   claim succeeds == (body.size <= 268_435_455)
   claim if succeeds {
-    is_sized(version, result) and result.bytes[..4] == id and result.bytes[10..] == body
+    is_sized(version, result)
+      and result.bytes[..4] == id
+      and result.bytes[10..] == body
+      and result.bytes[8] == flags / 256
+      and result.bytes[9] == flags % 256
   }
 
   size = StoredSize.of(body.size) else fail too_large()
@@ -79,6 +108,9 @@ fn Frame.has(self, flag: Flag, version: Version) -> Bool { (@flags() & flag.mask
 
 // What a frame holds, once the way that it's stored is undone. `name` is for messages.
 pub fn Frame.contents(self, version: Version, name: Str) -> List<u8> {
+  claim succeeds == (held(version, self) is not none)
+  claim if succeeds { held(version, self) == result }
+
   if @has(:compressed, version) { fail Refusal.unsupported("{name} is compressed") }
   if @has(:encrypted, version) { fail Refusal.unsupported("{name} is encrypted") }
   if @has(:undefined_format, version) {
@@ -98,8 +130,12 @@ pub fn Frame.mark_unsynchronised(edit self) { @bytes[9] |= u8(Flag.unsynchronise
 
 // Undoes unsynchronisation, which puts a zero after 0xff so that no part of a tag looks like audio.
 pub fn resynchronise(stored: [u8]) -> List<u8> {
+  claim result == resynchronised(stored)
+
   var plain = List<u8>()
   for at, byte in stored {
+    invariant plain == resynchronised(stored[..at])
+
     if not (byte == 0 and at > 0 and stored[at - 1] == 0xff) { plain.push(byte) }
   }
 
@@ -111,6 +147,10 @@ pub fn revise(version: Version, id: [u8], original: Frame?, contents: [u8], name
   require id.size == 4
   claim if succeeds {
     result == original or (is_sized(version, result) and result.body() == contents)
+  }
+
+  claim if succeeds {
+    held(version, result) == contents and (result == original or result.bytes[..4] == id)
   }
 
   frame = original else return Frame(version, id, 0, contents)

@@ -11,11 +11,16 @@ pub type Subframes {
   padding: Size = 0,
 }
 
+pub spec fn Subframes.stored(self) -> List<u8> {
+  frames.joined(@frames) + repeated_byte(0, @padding)
+}
+
 pub fn Subframes.new() -> Subframes { Subframes {} }
 
 // `owner` names the chapter or the table, for messages.
 pub fn read(version: Version, bytes: [u8], owner: Str) -> Subframes {
   claim if succeeds { frames.splits_into(version, bytes, result.frames) }
+  claim if succeeds { result.stored() == bytes }
 
   run = frames.read(version, bytes, owner)
 
@@ -34,7 +39,7 @@ pub fn read(version: Version, bytes: [u8], owner: Str) -> Subframes {
 }
 
 pub fn Subframes.write(self, edit out: List<u8>) {
-  claim out.starts_with(old out + frames.joined(@frames))
+  claim out == old out + @stored()
 
   frames.write(edit out, @frames)
   out.grow_by(@padding, 0)
