@@ -120,6 +120,9 @@ test "a chapter that moves past another changes places with it" {
 }
 
 test "a change that makes no sense is refused" {
+  expect edited(two_chapters(), :set(id("a"), Changes { title: "a\0b" })) fails :bad_edit(
+    "that title wouldn't read back as it was given"
+  )
   expect edited(two_chapters(), :set(id("c"), Changes { start: 0 })) fails :bad_edit(
     "there's no chapter or table c"
   )

@@ -36,6 +36,10 @@ pub data Table {
 
 spec fn id_bytes(id: Id) -> List<u8> { id.bytes + [0] }
 
+spec fn entries_bytes(entries: [Id]) -> List<u8> {
+  [u8(entries.size % 256)] + entries.flat_map(id_bytes)
+}
+
 // What the addendum says that this chapter's frame holds.
 pub spec fn Chapter.stored(self) -> List<u8> {
   id_bytes(@id)
@@ -48,10 +52,7 @@ pub spec fn Chapter.stored(self) -> List<u8> {
 
 // What the addendum says that this table's frame holds.
 pub spec fn Table.stored(self) -> List<u8> {
-  id_bytes(@id)
-    + [@flags, u8(@entries.size % 256)]
-    + @entries.flat_map(id_bytes)
-    + @subframes.stored()
+  id_bytes(@id) + [@flags] + entries_bytes(@entries) + @subframes.stored()
 }
 
 pub spec fn Chapter.is_in(self, version: Version, frame: Frame) -> Bool {
@@ -62,12 +63,36 @@ pub spec fn Table.is_in(self, version: Version, frame: Frame) -> Bool {
   @entries.size <= 255 and frames.held(version, frame) == @stored()
 }
 
+spec fn is_original(version: Version, id: Str, original: Frame?) -> Bool {
+  if original is some(frame) {
+    frames.is_valid(version, frame) and frame.bytes[..4] == id.bytes
+  } else {
+    true
+  }
+}
+
+pub spec fn Chapter.is_valid(self, version: Version) -> Bool {
+  @subframes.is_valid(version) and is_original(version, "CHAP", @original)
+}
+
+pub spec fn Table.is_valid(self, version: Version) -> Bool {
+  @subframes.is_valid(version) and is_original(version, "CTOC", @original)
+}
+
 pub fn Table.is_top_level(self) -> Bool { (@flags & top_level_flag) != 0 }
 
 pub fn Table.is_ordered(self) -> Bool { (@flags & ordered_flag) != 0 }
 
 pub fn read_chapter(version: Version, frame: Frame) -> Chapter {
-  claim if succeeds { result.is_in(version, frame) and result.original == frame }
+  claim if succeeds {
+    result.is_in(version, frame) and result.original == frame and result.subframes.is_valid(version)
+  }
+
+  claim every chapter: Chapter {
+    if chapter.is_valid(version) and chapter.is_in(version, frame) {
+      succeeds and result == Chapter { ..chapter, original: frame }
+    }
+  }
 
   contents = frame.contents(version, "a chapter")
   var input = cursor.new(contents)
@@ -87,6 +112,7 @@ pub fn read_chapter(version: Version, frame: Frame) -> Chapter {
 
 pub fn Chapter.to_frame(self, version: Version) -> Frame {
   claim if succeeds { @is_in(version, result) }
+  claim if succeeds and @is_valid(version) { is_original(version, "CHAP", result) }
 
   var contents = List<u8>()
   write_id(edit contents, @id)
@@ -96,7 +122,15 @@ pub fn Chapter.to_frame(self, version: Version) -> Frame {
 }
 
 pub fn read_table(version: Version, frame: Frame) -> Table {
-  claim if succeeds { result.is_in(version, frame) and result.original == frame }
+  claim if succeeds {
+    result.is_in(version, frame) and result.original == frame and result.subframes.is_valid(version)
+  }
+
+  claim every toc: Table {
+    if toc.is_valid(version) and toc.is_in(version, frame) {
+      succeeds and result == Table { ..toc, original: frame }
+    }
+  }
 
   contents = frame.contents(version, "a table of contents")
   var input = cursor.new(contents)
@@ -111,6 +145,7 @@ pub fn read_table(version: Version, frame: Frame) -> Table {
 
 pub fn Table.to_frame(self, version: Version) -> Frame {
   claim if succeeds { @is_in(version, result) }
+  claim if succeeds and @is_valid(version) { is_original(version, "CTOC", result) }
 
   count = u8.of(@entries.size)
     else fail Refusal.bad_edit("table {@id} would have more than the 255 entries that ID3v2 allows")
@@ -124,18 +159,37 @@ pub fn Table.to_frame(self, version: Version) -> Frame {
 
 fn read_entries(edit input: cursor.Cursor) -> List<Id> {
   claim if succeeds {
-    result.size <= 255
-      and old input.rest == [u8(result.size)] + result.flat_map(id_bytes) + input.rest
+    result.size <= 255 and old input.rest == entries_bytes(result) + input.rest
+  }
+
+  claim every listed: List<Id> {
+    if (old input.rest).starts_with(entries_bytes(listed)) and listed.size <= 255 {
+      succeeds and result == listed
+    }
   }
 
   count = input.u8()
   var entries = List<Id>()
-  for _ in 0..count { entries.push(read_id(edit input)) }
+  for done in 0..count {
+    invariant entries.size == done
+      and old input.rest == [count] + entries.flat_map(id_bytes) + input.rest
+    invariant every listed: List<Id> {
+      if (old input.rest).starts_with(entries_bytes(listed)) and listed.size <= 255 {
+        count == listed.size and entries == listed[..done]
+      }
+    }
+
+    entries.push(read_id(edit input))
+  }
+
   entries
 }
 
 fn read_id(edit input: cursor.Cursor) -> Id {
   claim if succeeds { old input.rest == id_bytes(result) + input.rest }
+  claim every id: Id {
+    if (old input.rest).starts_with(id_bytes(id)) { succeeds and result == id }
+  }
 
   Id.from_bytes(input.bytes_until(0)) else panic("the bytes stop before the first zero")
 }

@@ -43,6 +43,10 @@ pub spec fn is_valid(version: Version, frame: Frame) -> Bool {
   is_frame_id(frame.bytes[..4]) and is_sized(version, frame)
 }
 
+pub spec fn is_chap_or_ctoc(frame: Frame) -> Bool {
+  frame.bytes[..4] == "CHAP".bytes or frame.bytes[..4] == "CTOC".bytes
+}
+
 // `bytes` are exactly these frames, each as long as it says, and then nothing but zeros.
 pub spec fn splits_into(version: Version, bytes: [u8], frames: [Frame]) -> Bool {
   bytes.starts_with(joined(frames))
@@ -51,6 +55,8 @@ pub spec fn splits_into(version: Version, bytes: [u8], frames: [Frame]) -> Bool 
 }
 
 spec fn resynchronised(stored: [u8]) -> List<u8> {
+  claim result.size <= stored.size
+
   last = stored.last() else return []
   before = stored[..stored.size - 1]
   if last == 0 and before.last() == 0xff {
@@ -65,6 +71,7 @@ pub spec fn held(version: Version, frame: Frame) -> List<u8>? {
   opaque
 
   claim if frame.bytes[9] == 0 { result == frame.bytes[10..] }
+  claim if result is some(contents) { contents.size <= frame.bytes.size }
 
   format = frame.bytes[9]
   (unreadable, grouped) = if version == :v2_3 { (u8(0xdf), u8(0x20)) } else { (u8(0xbc), u8(0x40)) }

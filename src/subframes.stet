@@ -15,12 +15,39 @@ pub spec fn Subframes.stored(self) -> List<u8> {
   frames.joined(@frames) + repeated_byte(0, @padding)
 }
 
+// The pictures, the links and all else that isn't a title.
+pub spec fn Subframes.unrecognized(self) -> List<Frame> {
+  @frames.filter(frame => frame.bytes[..4] != "TIT2".bytes)
+}
+
+// What the first title says, or none if it can't be read.
+spec fn title_in(version: Version, nested: [Frame]) -> Text? {
+  frame = nested.first_where(each => each.bytes[..4] == "TIT2".bytes) else return ""
+  text_frames.decode(version, try frames.held(version, frame))
+}
+
+// These frames can be nested in a tag of this version, and `title` is what they say.
+pub spec fn Subframes.is_valid(self, version: Version) -> Bool {
+  title_in(version, @frames) == @title and every frame in @frames {
+    frames.is_valid(version, frame) and not frames.is_chap_or_ctoc(frame)
+  }
+}
+
 pub fn Subframes.new() -> Subframes { Subframes {} }
 
 // `owner` names the chapter or the table, for messages.
 pub fn read(version: Version, bytes: [u8], owner: Str) -> Subframes {
   claim if succeeds { frames.splits_into(version, bytes, result.frames) }
-  claim if succeeds { result.stored() == bytes }
+  claim if succeeds { result.stored() == bytes and result.is_valid(version) }
+  claim every nested: Subframes {
+    if nested.is_valid(version) and nested.stored() == bytes { succeeds and result == nested }
+  }
+
+  prove every nested: Subframes {
+    if nested.is_valid(version) and nested.stored() == bytes {
+      frames.splits_into(version, bytes, nested.frames)
+    }
+  }
 
   run = frames.read(version, bytes, owner)
 
@@ -50,8 +77,8 @@ pub fn Subframes.has_unrecognized(self) -> Bool { @frames.any(frame => not frame
 // An empty title takes the title frame away.
 pub fn Subframes.set_title(edit self, version: Version, title: Str) {
   // The other nested frames keep their bytes and their order.
-  claim @frames.filter(frame => frame.bytes[..4] != "TIT2".bytes)
-    == (old @frames).filter(frame => frame.bytes[..4] != "TIT2".bytes)
+  claim @unrecognized() == (old self).unrecognized()
+  claim if (old self).is_valid(version) { @is_valid(version) }
 
   if @has_sole_title(version, title) { return }
 
@@ -60,6 +87,9 @@ pub fn Subframes.set_title(edit self, version: Version, title: Str) {
     original = copy @frames.first_where(frame => frame.has_id("TIT2"))
 
     body = text_frames.encode(version, title)
+    if text_frames.decode(version, body) != title {
+      fail Refusal.bad_edit("that title wouldn't read back as it was given")
+    }
 
     // It goes first, since some players look no further for it.
     kept.insert(0, frames.revise(version, "TIT2", original, body, "the old title"))
