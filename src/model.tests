@@ -41,8 +41,8 @@ pub fn parse(file: [u8]) -> Episode? {
 
   has_footer = (flags & 0x10) != 0
   footer = concat(["3DI", file[3..5], [flags | 0x10], file[6..10]])
-  if file[10 + room..].starts_with(footer) != has_footer { return none }
-  audio = file[10 + room + (if has_footer { 10 } else { 0 })..]
+  audio = if has_footer { try file[10 + room..].strip_prefix(footer) } else { file[10 + room..] }
+  if audio.size >= 10 and audio.starts_with(footer[..6]) { return none }
   if first_frame(major, audio) is some(stray)
       and not "RIFF FORM ADIF TTA1 MPCK APET".contains(stray.id) {
     return none

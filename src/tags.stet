@@ -27,6 +27,55 @@ pub spec fn tag_end(file: [u8]) -> Int {
   10 + (sizes.synchsafe_value(file[6..10]) else 0) + if (file[5] & 0x10) != 0 { 10 } else { 0 }
 }
 
+// Where the frames start in a tag's body, or none if its extended header can't be right.
+spec fn first_frame_at(version: Version, flags: u8, body: [u8]) -> Int? {
+  if (flags & 0x40) == 0 { return 0 }
+  if body.size < 4 { return none }
+  declared = try sizes.frame_size_value(version, body[..4])
+  end = if version == :v2_3 { declared + 4 } else { declared }
+  if declared >= 6 and end <= body.size { end } else { none }
+}
+
+spec fn are_defined(version: Version, flags: u8) -> Bool {
+  (flags & 0x0f) == 0 and (version == :v2_4 or (flags & 0x10) == 0)
+}
+
+// If `bytes` are just one tag, which isn't unsynchronised, this is its frames and its padding.
+pub spec fn frame_area(version: Version, bytes: [u8]) -> [u8]? {
+  if bytes.size < 10 or tag_end(bytes) != bytes.size or bytes[3] != version.major { return none }
+  flags = bytes[5]
+  if not are_defined(version, flags) or (flags & 0x80) != 0 { return none }
+
+  body = bytes[10..10 + try sizes.synchsafe_value(bytes[6..10])]
+  if (flags & 0x10) != 0 and bytes[10 + body.size..] != "3DI".bytes + bytes[3..10] { return none }
+  body[try first_frame_at(version, flags, body)..]
+}
+
+// What comes after a tag starts with a whole frame, or with that tag's footer.
+pub spec fn is_left_out(version: Version, revision: u8, flags: u8, after: [u8]) -> Bool {
+  if after.size < 10 { return false }
+  if after[..6] == "3DI".bytes + [version.major, revision, flags | 0x10] { return true }
+  frames.is_frame_id(after[..4])
+    and sizes.frame_size_value(version, after[4..8]) is some(size)
+    and size <= min(after.size - 10, 268_435_455)
+    and not other_formats.any(marker => after.starts_with(marker))
+}
+
+// The file starts with a sound tag of this version, which has just these frames.
+pub spec fn has_tag(file: [u8], version: Version, row: [Frame]) -> Bool {
+  end = tag_end(file)
+  10 <= end <= file.size
+    and frame_area(version, file[..end]) is some(area)
+    and frames.splits_into(version, area, row)
+    and not is_left_out(version, file[4], file[5], file[end..])
+}
+
+// The header's flags are its version's, and agree with the extended header.
+pub spec fn Tag.has_valid_headers(self) -> Bool {
+  are_defined(@header.version, @header.flags)
+    and first_frame_at(@header.version, @header.flags, @extended) == @extended.size
+}
+
 fn Header.has(self, flag: u8) -> Bool { (@flags & flag) != 0 }
 
 // The number of bytes that the whole tag takes up.
@@ -83,12 +132,16 @@ fn stray_frame_size(version: Version, after: [u8]) -> Size? {
 // A tag whose size stops short between two frames is sound in itself. Only what follows it shows
 // the damage, and an edit would leave that between the new tag and the audio.
 fn check_nothing_is_left_out(header: Header, after: [u8]) {
+  claim fails == is_left_out(header.version, header.revision, header.flags, after)
+
   if stray_frame_size(header.version, after) is some(size) and size <= after.size {
     id = after[..4].utf8_lossy()
     fail Refusal.damaged("a frame ({id}) comes after its end, so its size may be too small")
   }
 
-  if after.starts_with(Header { ..header, flags: header.flags | footer_flag }.bytes("3DI")) {
+  // Its size isn't compared, or an edit that changed the size could make a good file a damaged one.
+  footer = Header { ..header, flags: header.flags | footer_flag }.bytes("3DI")
+  if after.size >= header_size and after[..6] == footer[..6] {
     fail Refusal.damaged("it has a footer that its header leaves out")
   }
 }
@@ -110,6 +163,21 @@ pub fn read(file: [u8]) -> Tag? {
           tag.frames,
         )
       }
+  }
+
+  // Unless it's unsynchronised, a tag is read just when it's sound.
+  claim if succeeds and result is some(tag) and (tag.header.flags & 0x80) == 0 {
+    has_tag(file, tag.header.version, tag.frames)
+      and tag.has_valid_headers()
+      and tag.header.revision == file[4]
+  }
+
+  claim every version: Version {
+    every row: List<Frame> {
+      if has_tag(file, version, row) {
+        succeeds and result is some(tag) and tag.header.version == version and tag.frames == row
+      }
+    }
   }
 
   header = try read_header(file)
@@ -144,7 +212,10 @@ pub fn read(file: [u8]) -> Tag? {
 
 // In 2.3, an extended header's size leaves out its own four bytes. In 2.4, it includes them.
 fn extended_size(version: Version, body: [u8]) -> Size {
-  claim if succeeds { result <= body.size }
+  claim succeeds == (first_frame_at(version, 0x40, body) is not none)
+  claim if succeeds {
+    result <= body.size and first_frame_at(version, 0x40, body) == result
+  }
 
   if body.size >= 4 and version.read_frame_size(body[..4]) is some(declared) {
     size = if version == :v2_3 { declared + 4 } else { declared }
@@ -161,6 +232,17 @@ pub fn Tag.write(self, contents: [u8]) -> List<u8> {
       and tag_end(result) == result.size
       and result[3] == @header.version.major
       and result[10 + @extended.size..].starts_with(contents)
+  }
+
+  // It's a sound tag, with the same flags, that holds `contents` and then nothing but zeros.
+  claim if succeeds {
+    result[4] == @header.revision and result[5] == @header.flags and (@header.flags & 0x80) == 0
+  }
+
+  claim if succeeds and @has_valid_headers() {
+    frame_area(@header.version, result) is some(area)
+      and area.starts_with(contents)
+      and every at in contents.size..area.size { area[at] == 0 }
   }
 
   if @header.has(unsynchronised_flag) { fail Refusal.unsafe("the tag is unsynchronised") }
@@ -186,6 +268,7 @@ pub fn Tag.write(self, contents: [u8]) -> List<u8> {
 // Refuses an extended header that says anything about the frames, since an edit could falsify it.
 fn Tag.updated_extended(self, padding: StoredSize) -> List<u8> {
   claim if succeeds { result.size == @extended.size }
+  claim if succeeds and result.size >= 4 { result[..4] == @extended[..4] }
 
   match (@header.version, @extended[..]) {
     (_, []) => []

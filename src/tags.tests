@@ -100,6 +100,7 @@ test "a size that stops short between two frames is damage" {
 test "a footer whose flag is lost is damage" {
   var file = tag(4, frame(4, "TIT2", "x"), flags: 0x10) + audio()
   file[5] = 0
+  file[30] = each(11, 99)  // The footer's size makes no difference.
   expect read(file) fails :damaged("it has a footer that its header leaves out")
 }
 
