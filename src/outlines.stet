@@ -6,9 +6,74 @@ import ./sizes { Version }
 // Both lists are in the order of their frames.
 pub data Outline { version: Version, chapters: List<Chapter>, tables: List<Table> }
 
+pub spec fn Outline.is_valid(self) -> Bool {
+  (every chapter in @chapters { chapter.is_valid(@version) })
+    and every toc in @tables { toc.is_valid(@version) }
+}
+
+spec fn chap_frames(row: [Frame]) -> List<Frame> {
+  row.filter(frame => frame.bytes[..4] == "CHAP".bytes)
+}
+
+spec fn ctoc_frames(row: [Frame]) -> List<Frame> {
+  row.filter(frame => frame.bytes[..4] == "CTOC".bytes)
+}
+
+// The CHAP and CTOC frames in `row` hold just these chapters and tables, in order.
+pub spec fn Outline.is_in(self, row: [Frame]) -> Bool {
+  (chaps, ctocs) = (chap_frames(row), ctoc_frames(row))
+  chaps.size == @chapters.size
+    and ctocs.size == @tables.size
+    and (every at, chapter in @chapters { chapter.is_in(@version, chaps[at]) })
+    and every at, toc in @tables { toc.is_in(@version, ctocs[at]) }
+}
+
+// They're the same in all but the frames that they remember having been read from.
+pub spec fn Outline.matches(self, other: Outline) -> Bool {
+  @version == other.version
+    and @chapters.size == other.chapters.size
+    and @tables.size == other.tables.size
+    and (every at, chapter in @chapters {
+      chapter == Chapter { ..other.chapters[at], original: chapter.original }
+    })
+    and every at, toc in @tables { toc == Table { ..other.tables[at], original: toc.original } }
+}
+
 pub fn read(version: Version, tag_frames: [Frame]) -> Outline {
+  claim if succeeds { result.version == version and result.is_in(tag_frames) }
+  claim if succeeds and (every frame in tag_frames { frames.is_valid(version, frame) }) {
+    result.is_valid()
+  }
+
+  claim every stored: Outline {
+    if stored.version == version and stored.is_valid() and stored.is_in(tag_frames) {
+      succeeds and result.matches(stored)
+    }
+  }
+
   var outline = Outline { version, chapters: [], tables: [] }
-  for frame in tag_frames {
+  for done, frame in tag_frames {
+    invariant outline.version == version and outline.is_in(tag_frames[..done])
+    invariant if (every each in tag_frames { frames.is_valid(version, each) }) {
+      outline.is_valid()
+    }
+
+    invariant every stored: Outline {
+      if stored.version == version and stored.is_valid() and stored.is_in(tag_frames) {
+        outline.chapters.size <= stored.chapters.size
+          and outline.tables.size <= stored.tables.size
+          and (every at, chapter in outline.chapters {
+            chapter == Chapter { ..stored.chapters[at], original: chapter.original }
+          })
+          and every at, toc in outline.tables {
+            toc == Table { ..stored.tables[at], original: toc.original }
+          }
+      }
+    }
+
+    prove tag_frames == tag_frames[..done] + [frame] + tag_frames[done + 1..]
+    prove if frame.has_id("CHAP") { chap_frames(tag_frames).get(outline.chapters.size) == frame }
+    prove if frame.has_id("CTOC") { ctoc_frames(tag_frames).get(outline.tables.size) == frame }
     if frame.has_id("CHAP") { outline.chapters.push(elements.read_chapter(version, frame)) }
     if frame.has_id("CTOC") { outline.tables.push(elements.read_table(version, frame)) }
   }
@@ -20,8 +85,23 @@ pub fn read(version: Version, tag_frames: [Frame]) -> Outline {
 pub fn is_outline_frame(frame: Frame) -> Bool { frame.has_id("CHAP") or frame.has_id("CTOC") }
 
 pub fn Outline.to_frames(self) -> List<Frame> {
-  var found = List<Frame>()
-  for toc in @tables { found.push(toc.to_frame(@version)) }
-  for chapter in @chapters { found.push(chapter.to_frame(@version)) }
-  found
+  claim if succeeds and @is_valid() {
+    @is_in(result) and every frame in result {
+      frames.is_valid(@version, frame) and frames.is_chap_or_ctoc(frame)
+    }
+  }
+
+  ctocs = @tables.map(toc => toc.to_frame(@version))
+  chaps = @chapters.map(chapter => chapter.to_frame(@version))
+  prove if @is_valid() {
+    every frame in ctocs { frame.bytes[..4] == "CTOC".bytes }
+  }
+
+  prove if @is_valid() {
+    every frame in chaps { frame.bytes[..4] == "CHAP".bytes }
+  }
+
+  prove if @is_valid() { ctoc_frames(ctocs + chaps) == ctocs }
+  prove if @is_valid() { chap_frames(ctocs + chaps) == chaps }
+  ctocs + chaps
 }
