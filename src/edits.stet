@@ -34,6 +34,10 @@ pub fn apply(edit outline: Outline, wanted: Edit) -> Text {
     }
   }
 
+  claim if succeeds and (old outline).is_valid() {
+    outline.is_valid() and outline.version == old outline.version
+  }
+
   starts_before = links.trace(outline)
   were_chapters_in_order = outline.chapters.map(chapter => chapter.start).is_sorted()
   tables_in_order = Set.of(
@@ -77,6 +81,8 @@ fn check_times(start: u32, end: u32) {
 }
 
 fn add(edit outline: Outline, new: NewChapter) -> Id {
+  claim if succeeds and (old outline).is_valid() { outline.is_valid() }
+
   check_times(new.start, new.end)
   var taken =
     Set.of(outline.chapters.map(chapter => chapter.id) + outline.tables.map(toc => toc.id))
@@ -117,6 +123,8 @@ fn choose_table(tables: [Table], named: Id?) -> Size {
 }
 
 fn set(edit outline: Outline, id: Id, changes: Changes) {
+  claim if succeeds and (old outline).is_valid() { outline.is_valid() }
+
   if edit outline.chapters.first_where(chapter => chapter.id == id) is some(chapter) {
     return set_chapter(edit chapter, outline.version, changes)
   }
@@ -146,6 +154,8 @@ fn set_chapter(edit chapter: Chapter, version: Version, changes: Changes) {
 // The addendum allows no empty table, so one that loses its last entry goes too. But it stays if it
 // holds frames that we don't know, since those have to survive.
 fn remove(edit outline: Outline, id: Id) {
+  claim if succeeds and (old outline).is_valid() { outline.is_valid() }
+
   position = outline.chapters.find_where(chapter => chapter.id == id)
     else fail Refusal.bad_edit("there's no chapter {id}")
   _ = outline.chapters.remove(position)

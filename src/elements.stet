@@ -63,6 +63,10 @@ pub spec fn Table.is_in(self, version: Version, frame: Frame) -> Bool {
   @entries.size <= 255 and frames.held(version, frame) == @stored()
 }
 
+pub spec fn Chapter.frame_size(self) -> Int { frames.revised_size(@original, @stored().size) }
+
+pub spec fn Table.frame_size(self) -> Int { frames.revised_size(@original, @stored().size) }
+
 spec fn is_original(version: Version, id: Str, original: Frame?) -> Bool {
   if original is some(frame) {
     frames.is_valid(version, frame) and frame.bytes[..4] == id.bytes
@@ -111,7 +115,10 @@ pub fn read_chapter(version: Version, frame: Frame) -> Chapter {
 }
 
 pub fn Chapter.to_frame(self, version: Version) -> Frame {
-  claim if succeeds { @is_in(version, result) }
+  claim if succeeds {
+    @is_in(version, result) and result.bytes.size == @frame_size()
+  }
+
   claim if succeeds and @is_valid(version) { is_original(version, "CHAP", result) }
 
   var contents = List<u8>()
@@ -144,7 +151,10 @@ pub fn read_table(version: Version, frame: Frame) -> Table {
 }
 
 pub fn Table.to_frame(self, version: Version) -> Frame {
-  claim if succeeds { @is_in(version, result) }
+  claim if succeeds {
+    @is_in(version, result) and result.bytes.size == @frame_size()
+  }
+
   claim if succeeds and @is_valid(version) { is_original(version, "CTOC", result) }
 
   count = u8.of(@entries.size)

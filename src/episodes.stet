@@ -1,19 +1,36 @@
 // Turns the bytes of an episode's file into its edited bytes. Every edit goes through here, and
 // sees only the outline, so it has no way to touch the audio or the tag's other frames.
-import ./elements { no_offset }
+import ./elements { Table, no_offset }
 import ./frames { Frame }
 import ./links
 import ./outlines { Outline }
 import ./refusal { Refusal }
 import ./tags { Tag }
 
-// The bytes of all the frames that are neither chapters nor tables of contents.
-spec fn unrecognized(tag: Tag) -> List<u8> {
-  frames.joined(
-    tag.frames.filter(
-      frame => frame.bytes[..4] != "CHAP".bytes and frame.bytes[..4] != "CTOC".bytes
-    )
-  )
+// The frames that are neither chapters nor tables of contents.
+spec fn unrecognized(tag: Tag) -> List<Frame> {
+  tag.frames.filter(frame => not frames.is_chap_or_ctoc(frame))
+}
+
+// Where a byte offset points once the audio has moved from `old_start` to `new_start`.
+spec fn following(offset: u32, old_start: Int, new_start: Int) -> Int {
+  if offset == 0xffff_ffff or offset < old_start { offset } else { offset - old_start + new_start }
+}
+
+// `saved` has just the chapters and tables of `outline`, with byte offsets that followed the audio.
+spec fn is_saved_as(outline: Outline, saved: Outline, old_start: Int, new_start: Int) -> Bool {
+  saved.version == outline.version
+    and saved.chapters.size == outline.chapters.size
+    and saved.tables.size == outline.tables.size
+    and (every at, toc in saved.tables {
+      toc == Table { ..outline.tables[at], original: toc.original }
+    })
+    and every at, now in saved.chapters {
+      was = outline.chapters[at]
+      (now.id, now.start, now.end, now.subframes) == (was.id, was.start, was.end, was.subframes)
+        and now.start_offset == following(was.start_offset, old_start, new_start)
+        and now.end_offset == following(was.end_offset, old_start, new_start)
+    }
 }
 
 pub fn rewrite(file: [u8], change: fn(edit Outline) fails Refusal) -> List<u8> {
@@ -24,19 +41,69 @@ pub fn rewrite(file: [u8], change: fn(edit Outline) fails Refusal) -> List<u8> {
   claim if succeeds and result != file and tags.read(file) is some(old_tag) {
     result[3] == file[3]
       and result[10 + old_tag.extended.size..tags.tag_end(result)].starts_with(
-        unrecognized(old_tag)
+        frames.joined(unrecognized(old_tag))
       )
   }
 
-  tag = tags.read(file) else first_tag(file)
+  tag = tag_of(file)
   before = outlines.read(tag.header.version, tag.frames)
   _ = links.trace(before)
 
   var outline = copy before
   change(edit outline)
-  if outline == before { return file }
+  if outline == before { file } else { with_outline(file, tag, outline) }
+}
 
-  var out = write_tag(tag, outline)
+// An edit of `file` can start from this tag: it's sound, and what follows it is audio.
+spec fn is_editable(tag: Tag, file: [u8]) -> Bool {
+  tags.Header { version, revision, flags, .. } = tag.header
+  tag.has_valid_headers()
+    and (every frame in tag.frames { frames.is_valid(version, frame) })
+    and tag.audio_start <= file.size
+    and not tags.is_left_out(version, revision, flags, file[tag.audio_start..])
+}
+
+fn tag_of(file: [u8]) -> Tag {
+  claim if succeeds {
+    result.audio_start == tags.tag_end(file) and result.audio_start <= file.size
+  }
+
+  claim if succeeds and (result.header.flags & 0x80) == 0 { is_editable(result, file) }
+
+  tags.read(file) else first_tag(file)
+}
+
+// Returns the file with `outline` in place of its chapters and tables.
+fn with_outline(file: [u8], tag: Tag, take outline: Outline) -> List<u8> {
+  proved require tag.audio_start == tags.tag_end(file) and tag.audio_start <= file.size
+  claim if succeeds { result[tags.tag_end(result)..] == file[tag.audio_start..] }
+  claim if succeeds {
+    (tag.header.flags & 0x80) == 0
+      and result[3] == tag.header.version.major
+      and result[10 + tag.extended.size..tags.tag_end(result)].starts_with(
+        frames.joined(unrecognized(tag))
+      )
+  }
+
+  // The new tag can be read, and has the same unrecognized frames and the new outline.
+  spec is_sound = is_editable(tag, file)
+    and (old outline).is_valid()
+    and (old outline).version == tag.header.version
+  claim if succeeds and is_sound {
+    tags.read(result) is some(new_tag)
+      and new_tag.header.version == tag.header.version
+      and unrecognized(new_tag) == unrecognized(tag)
+      and is_saved_as(
+        old outline,
+        outlines.read(new_tag.header.version, new_tag.frames),
+        tag.audio_start,
+        tags.tag_end(result),
+      )
+  }
+
+  var stored = outline.to_frames()
+  var out = write_tag(tag, stored)
+  spec new_start = out.size
   if out.size != tag.audio_start {
     // This frame holds a position in the file too, and we've promised not to change it.
     if tag.frames.any(frame => frame.has_id("ASPI")) {
@@ -44,16 +111,52 @@ pub fn rewrite(file: [u8], change: fn(edit Outline) fails Refusal) -> List<u8> {
     }
 
     // Offsets have a fixed width, so the tag comes out the same size again.
-    for edit chapter in outline.chapters {
-      chapter.start_offset = moved_offset(chapter.start_offset, tag.audio_start, out.size)
-      chapter.end_offset = moved_offset(chapter.end_offset, tag.audio_start, out.size)
-    }
-
-    out = write_tag(tag, outline)
+    move_offsets(edit outline, tag.audio_start, out.size)
+    stored = outline.to_frames()
+    out = write_tag(tag, stored)
   }
 
+  prove out.size == new_start
+  prove is_saved_as(old outline, outline, tag.audio_start, new_start)
+  spec written = out
+  spec row = unrecognized(tag) + stored
   out.extend(file[tag.audio_start..])
+  prove tags.tag_end(out) == new_start and out[..new_start] == written
+  prove if is_sound { tags.has_tag(out, tag.header.version, row) }
+  prove if is_sound {
+    outline.is_in(row)
+      and row.filter(frame => not frames.is_chap_or_ctoc(frame)) == unrecognized(tag)
+  } by {
+    outlines.others_change_nothing(outline, unrecognized(tag), stored)
+  }
+
+  proof reads_back(out, row, outline)
   out
+}
+
+proof fn reads_back(file: [u8], row: [Frame], outline: Outline) {
+  claim if file.size <= 1 << 48
+      and tags.has_tag(file, outline.version, row)
+      and outline.is_valid()
+      and outline.is_in(row) {
+    tags.read(file) is some(tag)
+      and tag.header.version == outline.version
+      and tag.frames == row
+      and outlines.read(tag.header.version, tag.frames).matches(outline)
+  }
+
+  frames.no_frame_is_empty(row)
+}
+
+fn move_offsets(edit outline: Outline, old_start: Size, new_start: Size) {
+  claim if succeeds { is_saved_as(old outline, outline, old_start, new_start) }
+  claim if succeeds { outline.stored_size() == (old outline).stored_size() }
+  claim if succeeds and (old outline).is_valid() { outline.is_valid() }
+
+  for edit chapter in outline.chapters {
+    chapter.start_offset = moved_offset(chapter.start_offset, old_start, new_start)
+    chapter.end_offset = moved_offset(chapter.end_offset, old_start, new_start)
+  }
 }
 
 // A tag in front would ruin an M4A, a WAV or a file that was named by mistake. Version 2.3 is the
@@ -73,17 +176,35 @@ fn is_mpeg_audio(file: [u8]) -> Bool {
   file is [0xff, second, ..] and (second & 0xe0) == 0xe0 and (second & 0x06) != 0x06
 }
 
-fn write_tag(tag: Tag, outline: Outline) -> List<u8> {
+// `stored` are the frames of the outline.
+fn write_tag(tag: Tag, stored: [Frame]) -> List<u8> {
+  spec row = unrecognized(tag) + stored
   claim if succeeds {
     result.size >= 10 + tag.extended.size
       and tags.tag_end(result) == result.size
       and result[3] == tag.header.version.major
-      and result[10 + tag.extended.size..].starts_with(unrecognized(tag))
+      and result[10 + tag.extended.size..].starts_with(frames.joined(unrecognized(tag)))
+  }
+
+  claim if succeeds {
+    result[4] == tag.header.revision
+      and result[5] == tag.header.flags
+      and (tag.header.flags & 0x80) == 0
+      and result.size
+        == tag.size_to_hold(frames.joined(unrecognized(tag)).size + frames.joined(stored).size)
+  }
+
+  claim if succeeds
+      and tag.has_valid_headers()
+      and (every frame in row { frames.is_valid(tag.header.version, frame) }) {
+    tags.frame_area(tag.header.version, result) is some(area)
+      and frames.splits_into(tag.header.version, area, row)
   }
 
   var contents = List<u8>()
   frames.write(edit contents, tag.frames.filter(frame => not outlines.is_outline_frame(frame)))
-  frames.write(edit contents, outline.to_frames())
+  frames.write(edit contents, stored)
+  prove contents == frames.joined(row)
   tag.write(contents)
 }
 

@@ -30,6 +30,12 @@ pub data Run { frames: List<Frame> = [], padding: Size = 0 }
 // The bytes of these frames, one after another.
 pub spec fn joined(frames: [Frame]) -> List<u8> { frames.flat_map(frame => frame.bytes) }
 
+pub proof fn no_frame_is_empty(frames: [Frame]) {
+  claim joined(frames).size >= frames.size
+
+  if frames.size > 0 { no_frame_is_empty(frames[..frames.size - 1]) }
+}
+
 // Read as `version` says, the frame's size field gives the size of its body.
 pub spec fn is_sized(version: Version, frame: Frame) -> Bool {
   sizes.frame_size_value(version, frame.bytes[4..8]) == frame.bytes.size - 10
@@ -149,6 +155,15 @@ pub fn resynchronise(stored: [u8]) -> List<u8> {
   plain
 }
 
+// The size of what `revise` returns. A frame that's stored in a special way can only be kept.
+pub spec fn revised_size(original: Frame?, contents_size: Int) -> Int {
+  if original is some(frame) and frame.bytes[9] != 0 {
+    frame.bytes.size
+  } else {
+    10 + contents_size
+  }
+}
+
 // Returns a frame that holds `contents`, to take the place of `original` if there is one.
 pub fn revise(version: Version, id: [u8], original: Frame?, contents: [u8], name: Str) -> Frame {
   require id.size == 4
@@ -159,6 +174,8 @@ pub fn revise(version: Version, id: [u8], original: Frame?, contents: [u8], name
   claim if succeeds {
     held(version, result) == contents and (result == original or result.bytes[..4] == id)
   }
+
+  claim if succeeds { result.bytes.size == revised_size(original, contents.size) }
 
   frame = original else return Frame(version, id, 0, contents)
   if frame.contents(version, name) == contents { return frame }

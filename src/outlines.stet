@@ -39,6 +39,22 @@ pub spec fn Outline.matches(self, other: Outline) -> Bool {
     and every at, toc in @tables { toc == Table { ..other.tables[at], original: toc.original } }
 }
 
+pub spec fn Outline.stored_size(self) -> Int {
+  @tables.sum(toc => toc.frame_size()) + @chapters.sum(chapter => chapter.frame_size())
+}
+
+// Other frames in front of an outline's don't become part of it, and can be told from it.
+pub proof fn others_change_nothing(outline: Outline, others: [Frame], stored: [Frame]) {
+  require outline.is_in(stored)
+  require every frame in others { not frames.is_chap_or_ctoc(frame) }
+  require every frame in stored { frames.is_chap_or_ctoc(frame) }
+  claim outline.is_in(others + stored)
+  claim (others + stored).filter(frame => not frames.is_chap_or_ctoc(frame)) == others
+
+  prove chap_frames(others + stored) == chap_frames(stored)
+  prove ctoc_frames(others + stored) == ctoc_frames(stored)
+}
+
 pub fn read(version: Version, tag_frames: [Frame]) -> Outline {
   claim if succeeds { result.version == version and result.is_in(tag_frames) }
   claim if succeeds and (every frame in tag_frames { frames.is_valid(version, frame) }) {
@@ -91,6 +107,8 @@ pub fn Outline.to_frames(self) -> List<Frame> {
     }
   }
 
+  claim if succeeds { frames.joined(result).size == @stored_size() }
+
   ctocs = @tables.map(toc => toc.to_frame(@version))
   chaps = @chapters.map(chapter => chapter.to_frame(@version))
   prove if @is_valid() {
@@ -103,5 +121,7 @@ pub fn Outline.to_frames(self) -> List<Frame> {
 
   prove if @is_valid() { ctoc_frames(ctocs + chaps) == ctocs }
   prove if @is_valid() { chap_frames(ctocs + chaps) == chaps }
+  prove frames.joined(ctocs).size == @tables.sum(toc => toc.frame_size())
+  prove frames.joined(chaps).size == @chapters.sum(chapter => chapter.frame_size())
   ctocs + chaps
 }

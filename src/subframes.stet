@@ -28,6 +28,7 @@ spec fn title_in(version: Version, nested: [Frame]) -> Text? {
 
 // These frames can be nested in a tag of this version, and `title` is what they say.
 pub spec fn Subframes.is_valid(self, version: Version) -> Bool {
+  opaque
   title_in(version, @frames) == @title and every frame in @frames {
     frames.is_valid(version, frame) and not frames.is_chap_or_ctoc(frame)
   }

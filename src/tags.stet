@@ -76,6 +76,13 @@ pub spec fn Tag.has_valid_headers(self) -> Bool {
     and first_frame_at(@header.version, @header.flags, @extended) == @extended.size
 }
 
+// A tag keeps its size while its frames fit, and otherwise grows. One with a footer fits exactly.
+pub spec fn Tag.size_to_hold(self, frames_size: Int) -> Int {
+  used = @extended.size + frames_size
+  if (@header.flags & 0x10) != 0 { return 20 + used }
+  10 + if used <= @header.size { @header.size } else { min(used + 1024, 268_435_455) }
+}
+
 fn Header.has(self, flag: u8) -> Bool { (@flags & flag) != 0 }
 
 // The number of bytes that the whole tag takes up.
@@ -244,6 +251,8 @@ pub fn Tag.write(self, contents: [u8]) -> List<u8> {
       and area.starts_with(contents)
       and every at in contents.size..area.size { area[at] == 0 }
   }
+
+  claim if succeeds { result.size == @size_to_hold(contents.size) }
 
   if @header.has(unsynchronised_flag) { fail Refusal.unsafe("the tag is unsynchronised") }
 
