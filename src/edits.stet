@@ -23,6 +23,41 @@ spec fn is_named(wanted: Edit, id: Id) -> Bool {
   }
 }
 
+spec fn is_retitled(was: Subframes, now: Subframes, title: Text?) -> Bool {
+  text = title else return now == was
+  now.is_titled(text) and now.unrecognized() == was.unrecognized()
+}
+
+spec fn is_as_asked(new: NewChapter, chapter: Chapter) -> Bool {
+  (chapter.id, chapter.start, chapter.end) == (new.id else chapter.id, new.start, new.end)
+    and chapter.start <= chapter.end
+    and (chapter.start_offset, chapter.end_offset) == (no_offset, no_offset)
+    and chapter.subframes.is_titled(new.title)
+    and chapter.subframes.unrecognized().is_empty()
+}
+
+// The chapter got what was asked for and kept the rest, except the offset of a time that changed.
+spec fn is_changed(changes: Changes, was: Chapter, now: Chapter) -> Bool {
+  (now.id, now.start, now.end) == (was.id, changes.start else was.start, changes.end else was.end)
+    and (now.start <= now.end or (now.start, now.end) == (was.start, was.end))
+    and now.start_offset == (if now.start == was.start { was.start_offset } else { no_offset })
+    and now.end_offset == (if now.end == was.end { was.end_offset } else { no_offset })
+    and is_retitled(was.subframes, now.subframes, changes.title)
+}
+
+// The edit was made, and no other chapter was lost, changed or added.
+pub spec fn are_chapters_edited(wanted: Edit, before: [Chapter], after: [Chapter]) -> Bool {
+  (every was in before { is_named(wanted, was.id) or after.has(was) }) and match wanted {
+    :add(new) => after.size == before.size + 1 and any now in after {
+      is_as_asked(new, now) and every was in before { was.id != now.id }
+    }
+    :set(id, changes) => after.size == before.size and every was in before {
+      was.id != id or any now in after { is_changed(changes, was, now) }
+    }
+    :remove(id) => after.size == before.size - 1 and every now in after { now.id != id }
+  }
+}
+
 // Makes the edit, and returns a line that says what was done. Many players show chapters in the
 // order that they're stored, so whatever was in time order is kept so. An order that somebody
 // chose is left alone.
@@ -36,6 +71,10 @@ pub fn apply(edit outline: Outline, wanted: Edit) -> Text {
 
   claim if succeeds and (old outline).is_valid() {
     outline.is_valid() and outline.version == old outline.version
+  }
+
+  claim if succeeds {
+    are_chapters_edited(wanted, old outline.chapters, outline.chapters)
   }
 
   starts_before = links.trace(outline)
@@ -81,6 +120,11 @@ fn check_times(start: u32, end: u32) {
 }
 
 fn add(edit outline: Outline, new: NewChapter) -> Id {
+  proved require links.has_unique_ids(outline)
+  claim if succeeds {
+    are_chapters_edited(:add(new), old outline.chapters, outline.chapters)
+  }
+
   claim if succeeds and (old outline).is_valid() { outline.is_valid() }
 
   check_times(new.start, new.end)
@@ -123,6 +167,11 @@ fn choose_table(tables: [Table], named: Id?) -> Size {
 }
 
 fn set(edit outline: Outline, id: Id, changes: Changes) {
+  proved require links.has_unique_ids(outline)
+  claim if succeeds {
+    are_chapters_edited(:set(id, changes), old outline.chapters, outline.chapters)
+  }
+
   claim if succeeds and (old outline).is_valid() { outline.is_valid() }
 
   if edit outline.chapters.first_where(chapter => chapter.id == id) is some(chapter) {
@@ -154,6 +203,11 @@ fn set_chapter(edit chapter: Chapter, version: Version, changes: Changes) {
 // The addendum allows no empty table, so one that loses its last entry goes too. But it stays if it
 // holds frames that we don't know, since those have to survive.
 fn remove(edit outline: Outline, id: Id) {
+  proved require links.has_unique_ids(outline)
+  claim if succeeds {
+    are_chapters_edited(:remove(id), old outline.chapters, outline.chapters)
+  }
+
   claim if succeeds and (old outline).is_valid() { outline.is_valid() }
 
   position = outline.chapters.find_where(chapter => chapter.id == id)

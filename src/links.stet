@@ -13,13 +13,30 @@ pub fn Starts.of(self, id: Id) -> Int {
   @by_id.get(id) else panic("the ID comes from the outline that was traced")
 }
 
+pub spec fn has_unique_ids(outline: Outline) -> Bool {
+  Outline { chapters, tables, .. } = outline
+  (every j in 0..chapters.size {
+    every i in 0..j { chapters[i].id != chapters[j].id }
+  })
+    and (every j in 0..tables.size {
+      every i in 0..j { tables[i].id != tables[j].id }
+    })
+    and every toc in tables {
+      every chapter in chapters { chapter.id != toc.id }
+    }
+}
+
 // Follows every entry. Fails if an ID is used twice, an entry names nothing, or tables form a loop.
 // It works upward from the chapters without recursion, since the file decides how deep tables nest.
 pub fn trace(outline: Outline) -> Starts {
-  var by_id = Map<Id, Int>()
-  for chapter in outline.chapters { add_new(edit by_id, chapter.id, chapter.start) }
-  for toc in outline.tables { add_new(edit by_id, toc.id, no_start) }
+  claim if succeeds { has_unique_ids(outline) }
+  claim if succeeds {
+    every toc in outline.tables {
+      every entry in toc.entries { outline.has_id(entry) }
+    }
+  }
 
+  by_id = own_starts(outline)
   for toc in outline.tables {
     if toc.entries.first_where(entry => not by_id.has(entry)) is some(entry) {
       fail Refusal.damaged("table {toc.id} lists {entry}, which isn't in the tag")
@@ -62,6 +79,40 @@ pub fn parents(outline: Outline) -> Map<Id, List<Size>> {
   }
 
   found
+}
+
+// Each ID's start, before any entry is followed. Fails if an ID is used twice.
+fn own_starts(outline: Outline) -> Map<Id, Int> {
+  claim if succeeds { has_unique_ids(outline) }
+  claim if succeeds {
+    every id, _ in result { outline.has_id(id) }
+  }
+
+  Outline { chapters, tables, .. } = outline
+  var by_id = Map<Id, Int>()
+  for done, chapter in chapters {
+    invariant every id, _ in by_id { outline.has_id(id) }
+    invariant every j in 0..done {
+      by_id.has(chapters[j].id) and every i in 0..j { chapters[i].id != chapters[j].id }
+    }
+
+    add_new(edit by_id, chapter.id, chapter.start)
+  }
+
+  for done, toc in tables {
+    invariant every id, _ in by_id { outline.has_id(id) }
+    invariant every chapter in chapters {
+      by_id.has(chapter.id) and every i in 0..done { tables[i].id != chapter.id }
+    }
+
+    invariant every j in 0..done {
+      by_id.has(tables[j].id) and every i in 0..j { tables[i].id != tables[j].id }
+    }
+
+    add_new(edit by_id, toc.id, no_start)
+  }
+
+  by_id
 }
 
 fn add_new(edit by_id: Map<Id, Int>, id: Id, start: Int) {

@@ -1,6 +1,7 @@
 // A tag's chapters and tables of contents, apart from its other frames.
 import ./elements { Chapter, Table }
 import ./frames { Frame }
+import ./ids { Id }
 import ./sizes { Version }
 
 // Both lists are in the order of their frames.
@@ -9,6 +10,10 @@ pub data Outline { version: Version, chapters: List<Chapter>, tables: List<Table
 pub spec fn Outline.is_valid(self) -> Bool {
   (every chapter in @chapters { chapter.is_valid(@version) })
     and every toc in @tables { toc.is_valid(@version) }
+}
+
+pub spec fn Outline.has_id(self, id: Id) -> Bool {
+  (any chapter in @chapters { chapter.id == id }) or any toc in @tables { toc.id == id }
 }
 
 spec fn chap_frames(row: [Frame]) -> List<Frame> {

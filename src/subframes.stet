@@ -34,6 +34,11 @@ pub spec fn Subframes.is_valid(self, version: Version) -> Bool {
   }
 }
 
+// This is the only title, or if it's empty, there's no title frame at all.
+pub spec fn Subframes.is_titled(self, title: Str) -> Bool {
+  @title == title and @frames.size == @unrecognized().size + if title.is_empty() { 0 } else { 1 }
+}
+
 pub fn Subframes.new() -> Subframes { Subframes {} }
 
 // `owner` names the chapter or the table, for messages.
@@ -79,6 +84,7 @@ pub fn Subframes.has_unrecognized(self) -> Bool { @frames.any(frame => not frame
 pub fn Subframes.set_title(edit self, version: Version, title: Str) {
   // The other nested frames keep their bytes and their order.
   claim @unrecognized() == (old self).unrecognized()
+  claim if succeeds { @is_titled(title) }
   claim if (old self).is_valid(version) { @is_valid(version) }
 
   if @has_sole_title(version, title) { return }
