@@ -58,6 +58,36 @@ pub spec fn are_chapters_edited(wanted: Edit, before: [Chapter], after: [Chapter
   }
 }
 
+// The table keeps its flags, its nested frames and its entries for whatever is still in `after`.
+spec fn is_kept(wanted: Edit, was: Table, now: Table, after: Outline) -> Bool {
+  title = if wanted is :set(id, changes) and id == was.id { changes.title } else { none }
+  (now.id, now.flags) == (was.id, was.flags)
+    and is_retitled(was.subframes, now.subframes, title)
+    and every entry in was.entries { now.entries.has(entry) or not after.has_id(entry) }
+}
+
+// A table may only go once all that it listed has gone, and never with an unrecognized frame.
+spec fn may_go(wanted: Edit, was: Table, after: Outline) -> Bool {
+  wanted is :remove(_)
+    and was.subframes.unrecognized().is_empty()
+    and every entry in was.entries { not after.has_id(entry) }
+}
+
+pub spec fn are_tables_kept(wanted: Edit, before: [Table], after: Outline) -> Bool {
+  every was in before {
+    may_go(wanted, was, after) or any now in after.tables { is_kept(wanted, was, now, after) }
+  }
+}
+
+// A new chapter is listed in a table, which is the named one if there is one.
+pub spec fn is_listed(wanted: Edit, before: [Chapter], after: Outline) -> Bool {
+  :add(new) = wanted else return true
+  every now in after.chapters {
+    before.has(now)
+      or any toc in after.tables { toc.id == (new.toc else toc.id) and toc.entries.has(now.id) }
+  }
+}
+
 // Makes the edit, and returns a line that says what was done. Many players show chapters in the
 // order that they're stored, so whatever was in time order is kept so. An order that somebody
 // chose is left alone.
@@ -76,6 +106,9 @@ pub fn apply(edit outline: Outline, wanted: Edit) -> Text {
   claim if succeeds {
     are_chapters_edited(wanted, old outline.chapters, outline.chapters)
   }
+
+  claim if succeeds { are_tables_kept(wanted, old outline.tables, outline) }
+  claim if succeeds { is_listed(wanted, old outline.chapters, outline) }
 
   starts_before = links.trace(outline)
   were_chapters_in_order = outline.chapters.map(chapter => chapter.start).is_sorted()
@@ -100,12 +133,40 @@ pub fn apply(edit outline: Outline, wanted: Edit) -> Text {
   }
 
   starts = links.trace(outline) catch _ { panic("an edit never breaks a link") }
+  spec unsorted = outline
   if were_chapters_in_order { outline.chapters.sort_by(chapter => chapter.start) }
-  for edit toc in outline.tables {
-    if tables_in_order.has(toc.id) { toc.entries.sort_by(entry => starts.of(entry)) }
-  }
-
+  sort_entries(edit outline.tables, tables_in_order, starts)
+  proof sorting_keeps_tables(wanted, old outline.tables, unsorted, outline)
   report
+}
+
+spec fn is_reordered(before: [Table], after: [Table]) -> Bool {
+  after.size == before.size and every at, was in before {
+    after[at] == Table { ..was, entries: after[at].entries }
+      and is_permutation(after[at].entries, was.entries)
+  }
+}
+
+proof fn sorting_keeps_tables(wanted: Edit, before: [Table], unsorted: Outline, sorted: Outline) {
+  require are_tables_kept(wanted, before, unsorted)
+  require is_permutation(sorted.chapters, unsorted.chapters),
+    is_reordered(unsorted.tables, sorted.tables)
+  claim are_tables_kept(wanted, before, sorted)
+
+  prove every id: Id { sorted.has_id(id) == unsorted.has_id(id) }
+  prove every was in before {
+    every at, now in unsorted.tables {
+      if is_kept(wanted, was, now, unsorted) { is_kept(wanted, was, sorted.tables[at], sorted) }
+    }
+  }
+}
+
+fn sort_entries(edit tables: List<Table>, chosen: Set<Id>, starts: Starts) {
+  claim is_reordered(old tables, tables)
+
+  for edit toc in tables {
+    if chosen.has(toc.id) { toc.entries.sort_by(entry => starts.of(entry)) }
+  }
 }
 
 fn is_in_time_order(toc: Table, starts: Starts) -> Bool {
@@ -121,6 +182,8 @@ fn check_times(start: u32, end: u32) {
 
 fn add(edit outline: Outline, new: NewChapter) -> Id {
   proved require links.has_unique_ids(outline)
+  claim if succeeds { are_tables_kept(:add(new), old outline.tables, outline) }
+  claim if succeeds { is_listed(:add(new), old outline.chapters, outline) }
   claim if succeeds {
     are_chapters_edited(:add(new), old outline.chapters, outline.chapters)
   }
@@ -169,6 +232,10 @@ fn choose_table(tables: [Table], named: Id?) -> Size {
 fn set(edit outline: Outline, id: Id, changes: Changes) {
   proved require links.has_unique_ids(outline)
   claim if succeeds {
+    are_tables_kept(:set(id, changes), old outline.tables, outline)
+  }
+
+  claim if succeeds {
     are_chapters_edited(:set(id, changes), old outline.chapters, outline.chapters)
   }
 
@@ -204,6 +271,7 @@ fn set_chapter(edit chapter: Chapter, version: Version, changes: Changes) {
 // holds frames that we don't know, since those have to survive.
 fn remove(edit outline: Outline, id: Id) {
   proved require links.has_unique_ids(outline)
+  claim if succeeds { are_tables_kept(:remove(id), old outline.tables, outline) }
   claim if succeeds {
     are_chapters_edited(:remove(id), old outline.chapters, outline.chapters)
   }
@@ -214,10 +282,55 @@ fn remove(edit outline: Outline, id: Id) {
     else fail Refusal.bad_edit("there's no chapter {id}")
   _ = outline.chapters.remove(position)
 
+  spec before = outline.tables
+  emptied = unlist(edit outline, id)
+  spec unlisted = outline.tables
+  outline.tables.retain(toc => not emptied.has(toc.id))
+  prove not outline.has_id(id)
+  prove every gone in emptied { not outline.has_id(gone) }
+  prove every at, was in before {
+    if emptied.has(was.id) {
+      may_go(:remove(id), was, outline)
+    } else {
+      outline.tables.has(unlisted[at]) and is_kept(:remove(id), was, unlisted[at], outline)
+    }
+  }
+}
+
+// Only entries for `id` and the `emptied` tables are gone, and those tables have nothing to keep.
+spec fn is_unlisted(before: [Table], after: [Table], id: Id, emptied: Set<Id>) -> Bool {
+  after.size == before.size
+    and (every gone in emptied {
+      any was in before { was.id == gone }
+    })
+    and every at, was in before {
+      now = after[at]
+      now == Table { ..was, entries: now.entries }
+        and (every entry in was.entries {
+          now.entries.has(entry) or entry == id or emptied.has(entry)
+        })
+        and if emptied.has(was.id) {
+          now.entries.is_empty() and was.subframes.unrecognized().is_empty()
+        }
+    }
+}
+
+// Takes `id` out of every table, and then each table that this empties. Returns those tables' IDs.
+fn unlist(edit outline: Outline, id: Id) -> Set<Id> {
+  proved require links.has_unique_ids(outline)
+  claim is_unlisted(old outline.tables, outline.tables, id, result)
+
   listed_by = links.parents(outline)
   var emptied = Set<Id>(), to_unlist: List<Id> = [id]
   while to_unlist.pop() is some(gone) {
+    invariant is_unlisted(old outline.tables, outline.tables, id, emptied)
+    invariant every next in to_unlist { next == id or emptied.has(next) }
+
     for index in listed_by.get(gone) else continue {
+      invariant is_unlisted(old outline.tables, outline.tables, id, emptied)
+      invariant every next in to_unlist { next == id or emptied.has(next) }
+      invariant gone == id or emptied.has(gone)
+
       edit toc = outline.tables[index]
       toc.entries.retain(entry => entry != gone)
       if toc.entries.is_empty()
@@ -229,5 +342,5 @@ fn remove(edit outline: Outline, id: Id) {
     }
   }
 
-  outline.tables.retain(toc => not emptied.has(toc.id))
+  emptied
 }
