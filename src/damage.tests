@@ -79,12 +79,7 @@ test "with any one byte changed, an edit gives the model's bytes or is refused w
     var file = copy good
     for byte in 0..=255 {
       file[position] = u8(byte)
-      after = some(
-        episodes.rewrite(file, (edit outline) => _ = edits.apply(edit outline, wanted))
-      ) catch _ {
-        none
-      }
-
+      after = some(episodes.apply(file, wanted).file) catch _ { none }
       expect (position, byte, after) == (position, byte, model_edits.edited(file, wanted))
     }
   }

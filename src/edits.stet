@@ -46,7 +46,7 @@ spec fn is_changed(changes: Changes, was: Chapter, now: Chapter) -> Bool {
 }
 
 // The edit was made, and no other chapter was lost, changed or added.
-pub spec fn are_chapters_edited(wanted: Edit, before: [Chapter], after: [Chapter]) -> Bool {
+spec fn are_chapters_edited(wanted: Edit, before: [Chapter], after: [Chapter]) -> Bool {
   (every was in before { is_named(wanted, was.id) or after.has(was) }) and match wanted {
     :add(new) => after.size == before.size + 1 and any now in after {
       is_as_asked(new, now) and every was in before { was.id != now.id }
@@ -73,19 +73,26 @@ spec fn may_go(wanted: Edit, was: Table, after: Outline) -> Bool {
     and every entry in was.entries { not after.has_id(entry) }
 }
 
-pub spec fn are_tables_kept(wanted: Edit, before: [Table], after: Outline) -> Bool {
+spec fn are_tables_kept(wanted: Edit, before: [Table], after: Outline) -> Bool {
   every was in before {
     may_go(wanted, was, after) or any now in after.tables { is_kept(wanted, was, now, after) }
   }
 }
 
 // A new chapter is listed in a table, which is the named one if there is one.
-pub spec fn is_listed(wanted: Edit, before: [Chapter], after: Outline) -> Bool {
+spec fn is_listed(wanted: Edit, before: [Chapter], after: Outline) -> Bool {
   :add(new) = wanted else return true
   every now in after.chapters {
     before.has(now)
       or any toc in after.tables { toc.id == (new.toc else toc.id) and toc.entries.has(now.id) }
   }
+}
+
+pub spec fn is_made(wanted: Edit, before: Outline, after: Outline) -> Bool {
+  are_chapters_edited(wanted, before.chapters, after.chapters)
+    and are_tables_kept(wanted, before.tables, after)
+    and is_listed(wanted, before.chapters, after)
+    and if wanted is :set(id, _) { before.has_id(id) }
 }
 
 // Makes the edit, and returns a line that says what was done. Many players show chapters in the
@@ -109,6 +116,8 @@ pub fn apply(edit outline: Outline, wanted: Edit) -> Text {
 
   claim if succeeds { are_tables_kept(wanted, old outline.tables, outline) }
   claim if succeeds { is_listed(wanted, old outline.chapters, outline) }
+
+  claim if succeeds { is_made(wanted, old outline, outline) }
 
   starts_before = links.trace(outline)
   were_chapters_in_order = outline.chapters.map(chapter => chapter.start).is_sorted()

@@ -1,5 +1,6 @@
 // Turns the bytes of an episode's file into its edited bytes. Every edit goes through here, and
 // sees only the outline, so it has no way to touch the audio or the tag's other frames.
+import ./edits { Edit }
 import ./elements { Table, no_offset }
 import ./frames { Frame }
 import ./links
@@ -10,6 +11,30 @@ import ./tags { Tag }
 // The frames that are neither chapters nor tables of contents.
 spec fn unrecognized(tag: Tag) -> List<Frame> {
   tag.frames.filter(frame => not frames.is_chap_or_ctoc(frame))
+}
+
+// The file starts with a sound tag that has just these `others`, and then this outline's frames.
+spec fn holds(file: [u8], others: [Frame], outline: Outline) -> Bool {
+  outline.is_valid() and any stored: List<Frame> {
+    tags.has_tag(file, outline.version, others + stored)
+      and outline.is_in(others + stored)
+      and (others + stored).filter(frame => not frames.is_chap_or_ctoc(frame)) == others
+  }
+}
+
+// Whatever a file `holds` is what the program reads from it.
+pub proof fn reads_back(file: List<u8>, others: [Frame], outline: Outline) {
+  claim if holds(file, others, outline) and file.size <= 1 << 48 {
+    tags.read(file) is some(tag)
+      and unrecognized(tag) == others
+      and outlines.read(tag.header.version, tag.frames).matches(outline)
+  }
+
+  prove every stored: List<Frame> {
+    frames.joined(others + stored).size >= (others + stored).size
+  } by {
+    frames.no_frame_is_empty(others + stored)
+  }
 }
 
 // Where a byte offset points once the audio has moved from `old_start` to `new_start`.
@@ -33,7 +58,78 @@ spec fn is_saved_as(outline: Outline, saved: Outline, old_start: Int, new_start:
     }
 }
 
-pub fn rewrite(file: [u8], change: fn(edit Outline) fails Refusal) -> List<u8> {
+// `after` is `before` with the edit made, and then with its byte offsets moved with the audio.
+spec fn is_edited(
+  wanted: Edit,
+  before: Outline,
+  after: Outline,
+  old_start: Int,
+  new_start: Int,
+) -> Bool {
+  any edited: Outline {
+    edits.is_made(wanted, before, edited) and is_saved_as(edited, after, old_start, new_start)
+  }
+}
+
+// Every picture, link and other unrecognized frame is still in its chapter or its table, unless
+// that's the chapter that was removed.
+spec fn keeps_nested_frames(wanted: Edit, before: Outline, after: Outline) -> Bool {
+  (every was in before.chapters {
+    wanted == :remove(was.id) or any now in after.chapters {
+      now.id == was.id and now.subframes.unrecognized() == was.subframes.unrecognized()
+    }
+  })
+    and every was in before.tables {
+      was.subframes.unrecognized().is_empty() or any now in after.tables {
+        now.id == was.id and now.subframes.unrecognized() == was.subframes.unrecognized()
+      }
+    }
+}
+
+proof fn no_nested_frame_is_lost(
+  wanted: Edit,
+  before: Outline,
+  edited: Outline,
+  after: Outline,
+  old_start: Int,
+  new_start: Int,
+) {
+  about edits.is_made(wanted, before, edited), is_saved_as(edited, after, old_start, new_start)
+  claim if edits.is_made(wanted, before, edited)
+      and is_saved_as(edited, after, old_start, new_start) {
+    keeps_nested_frames(wanted, before, after)
+  }
+}
+
+// `report` is a line that says what was done.
+pub data Edited { file: List<u8>, report: Text }
+
+pub fn apply(file: [u8], wanted: Edit) -> Edited {
+  // A player that skips the new tag finds the very same audio.
+  claim if succeeds {
+    result.file[tags.tag_end(result.file)..] == file[tags.tag_end(file)..]
+  }
+
+  spec old_tag = tag_of(file)
+  spec before = outlines.read(old_tag.header.version, old_tag.frames)
+
+  // Unless all was already as asked, the new file holds the same unrecognized frames, nested ones
+  // included, and the old chapters and tables with the edit made. By `reads_back`, it can be read.
+  claim if succeeds {
+    (result.file == file and edits.is_made(wanted, before, before)) or any after: Outline {
+      holds(result.file, unrecognized(old_tag), after)
+        and after.version == before.version
+        and is_edited(wanted, before, after, tags.tag_end(file), tags.tag_end(result.file))
+        and keeps_nested_frames(wanted, before, after)
+    }
+  }
+
+  var report = ""
+  rewritten = rewrite(file, (edit outline) => report = edits.apply(edit outline, wanted))
+  Edited { file: rewritten, report }
+}
+
+pub inline fn rewrite(file: [u8], change: fn(edit Outline) fails Refusal) -> List<u8> {
   // A player that skips the new tag finds the very same audio.
   claim if succeeds { result[tags.tag_end(result)..] == file[tags.tag_end(file)..] }
 
@@ -51,7 +147,14 @@ pub fn rewrite(file: [u8], change: fn(edit Outline) fails Refusal) -> List<u8> {
 
   var outline = copy before
   change(edit outline)
-  if outline == before { file } else { with_outline(file, tag, outline) }
+  if outline == before { return file }
+
+  spec edited = outline
+  out = with_outline(file, tag, outline)
+  prove is_editable(tag, file)
+  prove before.is_valid()
+  prove edited.is_valid() and edited.version == tag.header.version
+  out
 }
 
 // An edit of `file` can start from this tag: it's sound, and what follows it is audio.
@@ -85,20 +188,14 @@ fn with_outline(file: [u8], tag: Tag, take outline: Outline) -> List<u8> {
       )
   }
 
-  // The new tag can be read, and has the same unrecognized frames and the new outline.
   spec is_sound = is_editable(tag, file)
     and (old outline).is_valid()
     and (old outline).version == tag.header.version
   claim if succeeds and is_sound {
-    tags.read(result) is some(new_tag)
-      and new_tag.header.version == tag.header.version
-      and unrecognized(new_tag) == unrecognized(tag)
-      and is_saved_as(
-        old outline,
-        outlines.read(new_tag.header.version, new_tag.frames),
-        tag.audio_start,
-        tags.tag_end(result),
-      )
+    any saved: Outline {
+      holds(result, unrecognized(tag), saved)
+        and is_saved_as(old outline, saved, tag.audio_start, tags.tag_end(result))
+    }
   }
 
   var stored = outline.to_frames()
@@ -130,22 +227,8 @@ fn with_outline(file: [u8], tag: Tag, take outline: Outline) -> List<u8> {
     outlines.others_change_nothing(outline, unrecognized(tag), stored)
   }
 
-  proof reads_back(out, row, outline)
+  prove if is_sound { holds(out, unrecognized(tag), outline) }
   out
-}
-
-proof fn reads_back(file: [u8], row: [Frame], outline: Outline) {
-  claim if file.size <= 1 << 48
-      and tags.has_tag(file, outline.version, row)
-      and outline.is_valid()
-      and outline.is_in(row) {
-    tags.read(file) is some(tag)
-      and tag.header.version == outline.version
-      and tag.frames == row
-      and outlines.read(tag.header.version, tag.frames).matches(outline)
-  }
-
-  frames.no_frame_is_empty(row)
 }
 
 fn move_offsets(edit outline: Outline, old_start: Size, new_start: Size) {

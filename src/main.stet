@@ -84,7 +84,9 @@ fn edit_file(path: Path, wanted: Edit) {
   var report = ""
   io.update(path, contents => {
     file = contents else fail io.error(path, :missing)
-    episodes.rewrite(file, (edit outline) => report = edits.apply(edit outline, wanted))
+    edited = episodes.apply(file, wanted)
+    report = edited.report
+    edited.file
   })
 
   Console.print(report)

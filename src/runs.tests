@@ -135,12 +135,7 @@ test "any run of edits on any good file matches the model, byte for byte" (seed:
     for _ in 0..10 {
       expect model.parse(file) is not none
       wanted = drawn_edit(edit rng)
-      after = some(
-        episodes.rewrite(file, (edit outline) => _ = edits.apply(edit outline, wanted))
-      ) catch _ {
-        none
-      }
-
+      after = some(episodes.apply(file, wanted).file) catch _ { none }
       expect (wanted, after) == (wanted, model_edits.edited(file, wanted))
       if after is some(next) and next != file {
         changes += 1
