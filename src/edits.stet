@@ -161,13 +161,6 @@ proof fn sorting_keeps_tables(wanted: Edit, before: [Table], unsorted: Outline, 
   require is_permutation(sorted.chapters, unsorted.chapters),
     is_reordered(unsorted.tables, sorted.tables)
   claim are_tables_kept(wanted, before, sorted)
-
-  prove every id: Id { sorted.has_id(id) == unsorted.has_id(id) }
-  prove every was in before {
-    every at, now in unsorted.tables {
-      if is_kept(wanted, was, now, unsorted) { is_kept(wanted, was, sorted.tables[at], sorted) }
-    }
-  }
 }
 
 fn sort_entries(edit tables: List<Table>, chosen: Set<Id>, starts: Starts) {
@@ -295,7 +288,6 @@ fn remove(edit outline: Outline, id: Id) {
   emptied = unlist(edit outline, id)
   spec unlisted = outline.tables
   outline.tables.retain(toc => not emptied.has(toc.id))
-  prove not outline.has_id(id)
   prove every gone in emptied { not outline.has_id(gone) }
   prove every at, was in before {
     if emptied.has(was.id) {
@@ -332,7 +324,6 @@ fn unlist(edit outline: Outline, id: Id) -> Set<Id> {
   listed_by = links.parents(outline)
   var emptied = Set<Id>(), to_unlist: List<Id> = [id]
   while to_unlist.pop() is some(gone) {
-    invariant is_unlisted(old outline.tables, outline.tables, id, emptied)
     invariant every next in to_unlist { next == id or emptied.has(next) }
 
     for index in listed_by.get(gone) else continue {

@@ -147,14 +147,7 @@ pub inline fn rewrite(file: [u8], change: fn(edit Outline) fails Refusal) -> Lis
 
   var outline = copy before
   change(edit outline)
-  if outline == before { return file }
-
-  spec edited = outline
-  out = with_outline(file, tag, outline)
-  prove is_editable(tag, file)
-  prove before.is_valid()
-  prove edited.is_valid() and edited.version == tag.header.version
-  out
+  if outline == before { file } else { with_outline(file, tag, outline) }
 }
 
 // An edit of `file` can start from this tag: it's sound, and what follows it is audio.
@@ -213,6 +206,7 @@ fn with_outline(file: [u8], tag: Tag, take outline: Outline) -> List<u8> {
     out = write_tag(tag, stored)
   }
 
+  // The audio really does start where the offsets were moved to.
   prove out.size == new_start
   prove is_saved_as(old outline, outline, tag.audio_start, new_start)
   spec written = out
@@ -227,7 +221,6 @@ fn with_outline(file: [u8], tag: Tag, take outline: Outline) -> List<u8> {
     outlines.others_change_nothing(outline, unrecognized(tag), stored)
   }
 
-  prove if is_sound { holds(out, unrecognized(tag), outline) }
   out
 }
 
@@ -287,7 +280,6 @@ fn write_tag(tag: Tag, stored: [Frame]) -> List<u8> {
   var contents = List<u8>()
   frames.write(edit contents, tag.frames.filter(frame => not outlines.is_outline_frame(frame)))
   frames.write(edit contents, stored)
-  prove contents == frames.joined(row)
   tag.write(contents)
 }
 

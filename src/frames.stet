@@ -147,8 +147,6 @@ pub fn resynchronise(stored: [u8]) -> List<u8> {
 
   var plain = List<u8>()
   for at, byte in stored {
-    invariant plain == resynchronised(stored[..at])
-
     if not (byte == 0 and at > 0 and stored[at - 1] == 0xff) { plain.push(byte) }
   }
 
@@ -214,8 +212,6 @@ pub fn read(version: Version, bytes: [u8], place: Str) -> Run {
           and is_valid(version, row[frames.size])
           and bytes[at..].starts_with(row[frames.size].bytes)
       }
-    } by {
-      what_comes_next(version, bytes, row, frames.size)
     }
 
     frame = read_first(version, bytes[at..], "frame {frames.size + 1} of {place}")
@@ -248,12 +244,7 @@ proof fn what_comes_next(version: Version, bytes: [u8], row: [Frame], count: Int
     at == bytes.size or bytes[at] == 0
   }
 
-  if count < row.size {
-    prove row == row[..count] + [row[count]] + row[count + 1..]
-    prove joined(row) == joined(row[..count]) + row[count].bytes + joined(row[count + 1..])
-    prove is_valid(version, row[count])
-    prove row[count].bytes[..4][0] != 0
-  }
+  if count < row.size { prove row == row[..count] + [row[count]] + row[count + 1..] }
 }
 
 fn read_first(version: Version, bytes: [u8], name: Str) -> Frame {

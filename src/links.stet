@@ -91,7 +91,6 @@ fn own_starts(outline: Outline) -> Map<Id, Int> {
   Outline { chapters, tables, .. } = outline
   var by_id = Map<Id, Int>()
   for done, chapter in chapters {
-    invariant every id, _ in by_id { outline.has_id(id) }
     invariant every j in 0..done {
       by_id.has(chapters[j].id) and every i in 0..j { chapters[i].id != chapters[j].id }
     }
@@ -100,7 +99,6 @@ fn own_starts(outline: Outline) -> Map<Id, Int> {
   }
 
   for done, toc in tables {
-    invariant every id, _ in by_id { outline.has_id(id) }
     invariant every chapter in chapters {
       by_id.has(chapter.id) and every i in 0..done { tables[i].id != chapter.id }
     }

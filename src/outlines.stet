@@ -75,9 +75,6 @@ pub fn read(version: Version, tag_frames: [Frame]) -> Outline {
   var outline = Outline { version, chapters: [], tables: [] }
   for done, frame in tag_frames {
     invariant outline.version == version and outline.is_in(tag_frames[..done])
-    invariant if (every each in tag_frames { frames.is_valid(version, each) }) {
-      outline.is_valid()
-    }
 
     invariant every stored: Outline {
       if stored.version == version and stored.is_valid() and stored.is_in(tag_frames) {

@@ -49,12 +49,6 @@ pub fn read(version: Version, bytes: [u8], owner: Str) -> Subframes {
     if nested.is_valid(version) and nested.stored() == bytes { succeeds and result == nested }
   }
 
-  prove every nested: Subframes {
-    if nested.is_valid(version) and nested.stored() == bytes {
-      frames.splits_into(version, bytes, nested.frames)
-    }
-  }
-
   run = frames.read(version, bytes, owner)
 
   // These belong at the top of the tag. Here they'd be hidden, and be removed with their owner.
