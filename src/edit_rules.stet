@@ -1,0 +1,81 @@
+// What it means for an edit to have been made. Only claims use these, and `is_made` sums them up.
+part of edits
+
+spec fn is_named(wanted: Edit, id: Id) -> Bool {
+  match wanted {
+    :add(_) => false
+    :set(named, _) | :remove(named) => named == id
+  }
+}
+
+spec fn is_retitled(was: Subframes, now: Subframes, title: Text?) -> Bool {
+  text = title else return now == was
+  now.is_titled(text) and now.unrecognized() == was.unrecognized()
+}
+
+spec fn is_as_asked(new: NewChapter, chapter: Chapter) -> Bool {
+  (chapter.id, chapter.start, chapter.end) == (new.id else chapter.id, new.start, new.end)
+    and chapter.start <= chapter.end
+    and (chapter.start_offset, chapter.end_offset) == (no_offset, no_offset)
+    and chapter.subframes.is_titled(new.title)
+    and chapter.subframes.unrecognized().is_empty()
+}
+
+// The chapter got what was asked for and kept the rest, except the offset of a time that changed.
+spec fn is_changed(changes: Changes, was: Chapter, now: Chapter) -> Bool {
+  (now.id, now.start, now.end) == (was.id, changes.start else was.start, changes.end else was.end)
+    and (now.start <= now.end or (now.start, now.end) == (was.start, was.end))
+    and now.start_offset == (if now.start == was.start { was.start_offset } else { no_offset })
+    and now.end_offset == (if now.end == was.end { was.end_offset } else { no_offset })
+    and is_retitled(was.subframes, now.subframes, changes.title)
+}
+
+// The edit was made, and no other chapter was lost, changed or added.
+spec fn are_chapters_edited(wanted: Edit, before: [Chapter], after: [Chapter]) -> Bool {
+  (every was in before { is_named(wanted, was.id) or after.has(was) }) and match wanted {
+    :add(new) => after.size == before.size + 1 and any now in after {
+      is_as_asked(new, now) and every was in before { was.id != now.id }
+    }
+    :set(id, changes) => after.size == before.size and every was in before {
+      was.id != id or any now in after { is_changed(changes, was, now) }
+    }
+    :remove(id) => after.size == before.size - 1 and every now in after { now.id != id }
+  }
+}
+
+// The table keeps its flags, its nested frames and its entries for whatever is still in `after`.
+spec fn is_kept(wanted: Edit, was: Table, now: Table, after: Outline) -> Bool {
+  title = if wanted is :set(id, changes) and id == was.id { changes.title } else { none }
+  (now.id, now.flags) == (was.id, was.flags)
+    and is_retitled(was.subframes, now.subframes, title)
+    and every entry in was.entries { now.entries.has(entry) or not after.has_id(entry) }
+}
+
+// A table may only go once all that it listed has gone, and never with an unrecognized frame.
+spec fn may_go(wanted: Edit, was: Table, after: Outline) -> Bool {
+  wanted is :remove(_)
+    and was.subframes.unrecognized().is_empty()
+    and every entry in was.entries { not after.has_id(entry) }
+}
+
+spec fn are_tables_kept(wanted: Edit, before: [Table], after: Outline) -> Bool {
+  every was in before {
+    may_go(wanted, was, after) or any now in after.tables { is_kept(wanted, was, now, after) }
+  }
+}
+
+// A new chapter is listed in a table, which is the named one if there is one.
+spec fn is_listed(wanted: Edit, before: [Chapter], after: Outline) -> Bool {
+  :add(new) = wanted else return true
+  every now in after.chapters {
+    before.has(now)
+      or any toc in after.tables { toc.id == (new.toc else toc.id) and toc.entries.has(now.id) }
+  }
+}
+
+pub spec fn is_made(wanted: Edit, before: Outline, after: Outline) -> Bool {
+  are_chapters_edited(wanted, before.chapters, after.chapters)
+    and are_tables_kept(wanted, before.tables, after)
+    and is_listed(wanted, before.chapters, after)
+    and if wanted is :set(id, _) { before.has_id(id) }
+}
