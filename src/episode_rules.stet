@@ -6,12 +6,15 @@ spec fn unrecognized(tag: Tag) -> List<Frame> {
   tag.frames.filter(frame => not frames.is_chap_or_ctoc(frame))
 }
 
+spec fn is_row_of(row: [Frame], others: [Frame], outline: Outline) -> Bool {
+  outline.is_in(row) and row.filter(frame => not frames.is_chap_or_ctoc(frame)) == others
+}
+
 // The file starts with a sound tag that has just these `others`, and then this outline's frames.
 spec fn holds(file: [u8], others: [Frame], outline: Outline) -> Bool {
   outline.is_valid() and any stored: List<Frame> {
     tags.has_tag(file, outline.version, others + stored)
-      and outline.is_in(others + stored)
-      and (others + stored).filter(frame => not frames.is_chap_or_ctoc(frame)) == others
+      and is_row_of(others + stored, others, outline)
   }
 }
 

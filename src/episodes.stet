@@ -100,8 +100,7 @@ fn with_outline(file: [u8], tag: Tag, take outline: Outline) -> List<u8> {
     }
   }
 
-  var stored = outline.to_frames()
-  var out = write_tag(tag, stored)
+  var out = write_tag(tag, outline)
   spec new_start = out.size
   if out.size != tag.audio_start {
     // This frame holds a position in the file too, and we've promised not to change it.
@@ -111,25 +110,16 @@ fn with_outline(file: [u8], tag: Tag, take outline: Outline) -> List<u8> {
 
     // Offsets have a fixed width, so the tag comes out the same size again.
     move_offsets(edit outline, tag.audio_start, out.size)
-    stored = outline.to_frames()
-    out = write_tag(tag, stored)
+    out = write_tag(tag, outline)
   }
 
   // The audio really does start where the offsets were moved to.
   prove out.size == new_start
   prove is_saved_as(old outline, outline, tag.audio_start, new_start)
   spec written = out
-  spec row = unrecognized(tag) + stored
   out.extend(file[tag.audio_start..])
   prove tags.tag_end(out) == new_start and out[..new_start] == written
-  prove if is_sound { tags.has_tag(out, tag.header.version, row) }
-  prove if is_sound {
-    outline.is_in(row)
-      and row.filter(frame => not frames.is_chap_or_ctoc(frame)) == unrecognized(tag)
-  } by {
-    outlines.others_change_nothing(outline, unrecognized(tag), stored)
-  }
-
+  prove if is_sound { holds(out, unrecognized(tag), outline) }
   out
 }
 
@@ -161,9 +151,7 @@ fn is_mpeg_audio(file: [u8]) -> Bool {
   file is [0xff, second, ..] and (second & 0xe0) == 0xe0 and (second & 0x06) != 0x06
 }
 
-// `stored` are the frames of the outline.
-fn write_tag(tag: Tag, stored: [Frame]) -> List<u8> {
-  spec row = unrecognized(tag) + stored
+fn write_tag(tag: Tag, outline: Outline) -> List<u8> {
   claim if succeeds {
     result.size >= 10 + tag.extended.size
       and tags.tag_end(result) == result.size
@@ -176,19 +164,36 @@ fn write_tag(tag: Tag, stored: [Frame]) -> List<u8> {
       and result[5] == tag.header.flags
       and (tag.header.flags & 0x80) == 0
       and result.size
-        == tag.size_to_hold(frames.joined(unrecognized(tag)).size + frames.joined(stored).size)
+        == tag.size_to_hold(frames.joined(unrecognized(tag)).size + outline.stored_size())
   }
 
-  claim if succeeds
-      and tag.has_valid_headers()
-      and (every frame in row { frames.is_valid(tag.header.version, frame) }) {
-    tags.frame_area(tag.header.version, result) is some(area)
-      and frames.splits_into(tag.header.version, area, row)
+  spec version = tag.header.version
+  spec is_sound = tag.has_valid_headers()
+    and outline.is_valid()
+    and outline.version == version
+    and every frame in tag.frames { frames.is_valid(version, frame) }
+  claim if succeeds and is_sound {
+    tags.frame_area(version, result) is some(area) and any stored: List<Frame> {
+      frames.splits_into(version, area, unrecognized(tag) + stored)
+        and is_row_of(unrecognized(tag) + stored, unrecognized(tag), outline)
+    }
   }
 
   var contents = List<u8>()
   frames.write(edit contents, tag.frames.filter(frame => not outlines.is_outline_frame(frame)))
-  frames.write(edit contents, stored)
+  var encoded = outline.to_frames()
+  spec row = unrecognized(tag) + encoded
+  prove if is_sound { is_row_of(row, unrecognized(tag), outline) } by {
+    outlines.others_change_nothing(outline, unrecognized(tag), encoded)
+  }
+
+  frames.write(edit contents, encoded)
+  encoded.clear()  // With pictures in them, these can be most of the tag.
+  prove contents == frames.joined(row)
+  prove if is_sound {
+    every frame in row { frames.is_valid(version, frame) }
+  }
+
   tag.write(contents)
 }
 
