@@ -172,6 +172,11 @@ pub fn read(file: [u8]) -> Tag? {
       }
   }
 
+  // A tag whose size stops short of one of its frames is never taken for a good one.
+  claim if succeeds and result is some(tag) {
+    not is_left_out(tag.header.version, file[4], file[5], file[tag_end(file)..])
+  }
+
   // Unless it's unsynchronised, a tag is read just when it's sound.
   claim if succeeds and result is some(tag) and (tag.header.flags & 0x80) == 0 {
     has_tag(file, tag.header.version, tag.frames)
