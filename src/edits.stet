@@ -247,8 +247,6 @@ fn unlist(edit outline: Outline, id: Id) -> Set<Id> {
   listed_by = links.parents(outline)
   var emptied = Set<Id>(), to_unlist: List<Id> = [id]
   while to_unlist.pop() is some(gone) {
-    invariant every next in to_unlist { next == id or emptied.has(next) }
-
     for index in listed_by.get(gone) else continue {
       invariant is_unlisted(old outline.tables, outline.tables, id, emptied)
       invariant every next in to_unlist { next == id or emptied.has(next) }
