@@ -6,6 +6,10 @@
   chapter's picture or link belongs to the chapter, and goes with it. No other edit drops one.
 - **What about a frame that's flagged "discard if the tag is altered"?** ID3v2 says to drop it, and
   SPEC.md says that it survives. It survives.
+- **Is a CHAP or CTOC frame inside another one damage, or an unrecognized frame?** We take it for a
+  size that's too large, and refuse the tag, since `remove` would delete a chapter that isn't shown.
+- **Should a byte offset past the end of the file move with the audio?** It does, so that it can't
+  come to point at the wrong audio when the tag grows.
 
 ## Rules that must always hold
 
@@ -24,7 +28,7 @@
   bytes of padding. A tag with a footer has no padding.
 - A file with no tag gets a 2.3 tag, but only if it starts with MP3 or AAC audio.
 - A chapter's byte offsets count from the start of the file, so they move with the audio. One that
-  doesn't point into the audio is left alone. Changing a time drops the offset that went with it.
+  points before the audio is left alone. Changing a time drops the offset that went with it.
 - Chapters may overlap, leave gaps or have no length. No edit makes one end before it starts, but
   one that already does can be listed and mended. Times aren't compared with the audio's length.
 - Chapter frames and ordered tables that were in time order stay so. In any other order, a new

@@ -38,7 +38,7 @@ the tag.
 | | `list` | Edits |
 |-|-|-|
 | ID3v2.2, or header flags that the version doesn't define | refused | refused |
-| A compressed or encrypted chapter, table or title in one | refused | refused |
+| A compressed or encrypted chapter or table, or the first title in one | refused | refused |
 | An unsynchronised tag | works | refused |
 | An extended header with a CRC or restrictions | works, without checking the CRC | refused |
 | A chapter, table or title that's grouped, unsynchronised or has a data length | works | refused if that frame would change |
@@ -51,23 +51,49 @@ most 255 entries, which is the format's limit.
 
 ## What's proved
 
-- The bytes after the tag are the same after an edit, and the new header says just where they start.
-- After an edit, the tag has the same version, and its unrecognized top-level frames come first,
-  unchanged and in order.
-- Reading a tag that isn't unsynchronised, or a row of nested frames, skips nothing but zeros.
-  Finding where an extended header ends is only tested.
-- Frame sizes are read and written as ordinary integers in 2.3 and with seven bits per byte in 2.4,
-  and the tag's size with seven bits in both. That nested frames are given their tag's version is
-  only tested.
-- Adding, changing or removing a chapter leaves the other chapters as they were, and setting a title
-  leaves the frames beside it. What follows is only tested: moving their byte offsets with the
-  audio, and encoding them into CHAP and CTOC frames.
+These hold for every edit that succeeds, from the old file's bytes to the new file's. The claims are
+on `apply` in src/episodes.stet.
+
+- The bytes after the tag are the same, and the new header says just where they start.
+- The new tag has the same version, and its frames, chapters and tables can all be read again.
+- Its unrecognized top-level frames are the same ones, byte for byte and in order.
+- So are the pictures, links and other unrecognized frames in each chapter and table, except in a
+  chapter that you removed.
+- A chapter that you add or set has the times that you gave, and a title that you gave is its only
+  one. It keeps what you didn't ask about, except the byte offset of a time that changed. No edit
+  makes one end before it starts. A chapter that you remove is gone.
+- No other chapter is lost, added or changed, except that byte offsets move just as far as the audio.
+- A table keeps its flags, its title unless you set that, and its entries for whatever is still in
+  the tag. Only `remove` drops a table, and only if nothing that it listed is left. A new chapter is
+  listed in a table, which is yours if you named one.
+
+These are proved too:
+
+- Frame sizes, nested ones included, are read and written as ordinary integers in 2.3 and with seven
+  bits per byte in 2.4, and the tag's size with seven bits in both. Reading a tag or a row of nested
+  frames skips nothing but zeros. For a tag that's unsynchronised, these are only tested.
+- A tag is refused if a whole frame or its own footer comes right after where it says that it ends,
+  unless that frame's ID is the marker of another format, such as RIFF. That `list` reads far enough
+  to see it is only tested.
 - `list` writes no file. An edit writes only through the library's atomic update.
 - In this program's own code, no input can put an index out of range or overflow a size or a time.
 
-That an edit leaves no broken link among the tables is checked on every call.
+## What's checked on every call
 
-The rest is only tested: that good tags are accepted and damaged ones explained and left alone, the
-text encodings, times, the upkeep of tables and byte offsets, and surviving a crash, a failing disk
-or two edits at once. The tests build their tags from the standard, and haven't been compared with
-another program's files.
+- An edit leaves no ID used twice, no entry that names nothing, and no loop among the tables.
+- A new title decodes to the text that you gave.
+
+## What's only tested
+
+- That a sensible edit is accepted, and that a refusal gives the right reason.
+- That other damage is noticed. A tag has no checksum, so damage that leaves it well formed can't be
+  noticed, such as a changed time, or a picture whose size takes in exactly the frames after it.
+- The way from the command line to the edit and from its bytes to the disk, that a refused edit
+  leaves the file alone, and surviving a crash, a failing disk or two edits at once.
+- The text encodings, reading and showing times, and what `list` prints.
+- The order of chapters and entries, which table is the default, that no table or entry is added
+  needlessly, that an emptied table goes, finding loops, and the flags of a frame that's changed.
+
+Edits are compared byte for byte with a plain model, on drawn files that mix the format's features,
+and on every one-byte change of four sample tags. The model and the samples were written from the
+standard, and haven't been compared with another program's files.
