@@ -140,8 +140,9 @@ fn model_frames(major: Int, chapters: [ModelChapter]) -> List<u8> {
   body
 }
 
-test "any run of edits matches the model, byte for byte" (steps: List<Step>, sound: List<u8>) {
+test "any run of edits matches the model, byte for byte" (steps: List<Step>, drawn: List<u8>) {
   major = each(3, 4)
+  sound = each(zeros(0), frame(major, "AA0A", [])) + drawn
   var chapters: List<ModelChapter> = [
     ModelChapter { name: :a, start: 1, end: 4, title_size: 3, has_picture: true },
   ]
