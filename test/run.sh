@@ -38,6 +38,12 @@ expect_text out '00:00:00.000  00:01:30.000  Café 🎙'
 expect_exit 2 "$PROGRAM" set link.mp3 ch1 --title "$(printf 'caf\351')"
 expect_text err 'UTF-8'
 
+# An ID needn't be text, so its bytes are taken as they were typed.
+latin_1_id=$(printf 'caf\351')
+expect_exit 0 "$PROGRAM" add link.mp3 --start 1 --end 2 --id "$latin_1_id"
+expect_text out 'added chapter caf%e9'
+expect_exit 0 "$PROGRAM" remove link.mp3 "$latin_1_id"
+
 # Edits that start at the same time are all kept.
 for second in 1 2 3 4 5 6 7 8; do
   "$PROGRAM" add episode.mp3 --start "$second" --end 9 > /dev/null &
