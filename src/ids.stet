@@ -1,5 +1,7 @@
 // The element ID that names a chapter or a table of contents. It's stored with a zero after it, and
 // its other bytes needn't be text.
+import system
+
 pub type Id { pub readonly bytes: List<u8> } where not bytes.has(0)
 
 // Returns none if there's a zero among the bytes.
@@ -32,7 +34,10 @@ pub Id is Shown {
 pub Id is FromText {
   misfit = "has to be an ID as the list shows it"
 
-  fn read(text: Str) -> Id? { Id.from_bytes(try text.bytes.percent_decode()) }
+  // An argument's invalid bytes arrive as escapes, and the ID has the bytes themselves.
+  fn read(text: Str) -> Id? {
+    Id.from_bytes(try system.raw_name_bytes(text).percent_decode())
+  }
 }
 
 expect Id.from_bytes([1, 'a', ' ', '%', 0xe9])?.text() == "%01a%20%25%e9"
