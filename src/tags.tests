@@ -1,4 +1,4 @@
-import ./samples { audio, frame, number, tag, zeros }
+import ./samples { audio, chap, frame, number, tag, zeros }
 
 fn rewritten(file: [u8], contents: [u8]) -> List<u8> {
   (read(file) else panic("the sample has a tag")).write(contents)
@@ -94,6 +94,15 @@ test "a size that stops short between two frames is damage" {
   outside = frame(major, "XYZ1", zeros(each(0, 300))) + each(zeros(0), audio())
   expect read(tag(major, inside) + outside) fails :damaged(
     "a frame (XYZ1) comes after its end, so its size may be too small"
+  )
+}
+
+test "an extended header whose size takes in a frame is damage" {
+  major = each(3, 4)
+  chapter = chap(major, "a", 0, 1)
+  fields = if major == 3 { zeros(6) } else { [1, 0] }
+  expect read(tag(major, number(6 + chapter.size) + fields + chapter, flags: 0x40)) fails :damaged(
+    "its extended header has an impossible size"
   )
 }
 
