@@ -97,3 +97,40 @@ test "no size in the tag's header hides a chapter or leaves more than zeros befo
     }
   }
 }
+
+// The IDs that `list` would show, or none if it finds no tag or refuses it.
+fn listed_ids(file: [u8]) -> List<Id>? {
+  outline = try listed(file)
+  outline.chapters.map(chapter => chapter.id) + outline.tables.map(toc => toc.id)
+}
+
+// Every extended header that the standard defines, each with its major version.
+fn extended_headers() -> List<(Int, List<u8>)> {
+  var headers = [number(6) + zeros(6), number(10) + [0x80, 0] + zeros(8)].map(bytes => (3, bytes))
+  for choice in 0..8 {
+    var fields: List<u8> = [1, u8(16 * choice)]
+    if choice >= 4 { fields += [0] }                     // The tag is an update.
+    if choice % 4 >= 2 { fields += [5, 1, 2, 3, 4, 5] }  // Its CRC.
+    if choice % 2 == 1 { fields += [1, 0xff] }           // Its restrictions.
+    headers.push((4, number(4 + fields.size) + fields))
+  }
+
+  headers
+}
+
+// Nor does this.
+test "no byte of the headers hides a chapter or a table" {
+  (major, extended) = each(extended_headers())
+  outline = ctoc(major, "t", "a") + chap(major, "a", 0, 1) + chap(major, "b", 1, 2)
+  good = tag(major, extended + outline + zeros(5), flags: 0x40) + audio()
+  expect listed_ids(good)?.size == 3
+  for position in 0..10 + extended.size {
+    var file = copy good
+    for byte in 0..=255 {
+      file[position] = u8(byte)
+      if listed_ids(file) is some(shown) {
+        expect (position, byte, some(shown)) == (position, byte, listed_ids(good))
+      }
+    }
+  }
+}
