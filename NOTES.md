@@ -36,9 +36,10 @@
 - The first table lists all of the tag's chapters. If there's only one table, `add` uses it even if
   it isn't marked top-level. If there are several and not exactly one is, `add` needs `--table`.
 - A table that loses its last entry is removed, title and all, unless it holds unrecognized frames.
-- Damage includes data in the padding, a 2.4 tag with 2.3 sizes, a title that isn't valid text, a
-  CHAP or CTOC frame inside another, an ID that's used twice, an entry that names nothing, and
-  tables that form a loop. For the last three, `list` prints what's there before it fails.
+- Damage includes data in the padding, a 2.4 tag with 2.3 sizes, an extended header whose size isn't
+  the one that its flags call for, a title that isn't valid text, a CHAP or CTOC frame inside
+  another, an ID that's used twice, an entry that names nothing, and tables that form a loop. For
+  the last three, `list` prints what's there before it fails.
 - A tag is damaged too if a whole frame or a footer comes right after its end, since its header
   must have left that out. The start of a WAV or another known format doesn't count as a frame.
   Anything else there, even zeros, is kept as audio.

@@ -77,11 +77,15 @@ fn size_in(major: Int, field: [u8]) -> Int? {
 
 fn extended_header(major: Int, body: [u8]) -> [u8]? {
   size = try size_in(major, try body.slice(0, 4))
-  if size < 6 {
-    none
-  } else {
-    body.slice(0, if major == 3 { size + 4 } else { size })
+  if size < 6 { return none }
+
+  flags = try body.be16(4)
+  if major == 3 and flags is 0 | 0x8000 and size != 6 + 4 * (flags / 0x8000) { return none }
+  if major == 4 and (flags & ~0x70) == 0x100 {
+    if size != [6, 8, 12, 14, 7, 9, 13, 15][flags / 16 % 8] { return none }
   }
+
+  body.slice(0, if major == 3 { size + 4 } else { size })
 }
 
 fn first_frame(major: Int, bytes: [u8]) -> Raw? {

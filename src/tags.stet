@@ -33,7 +33,11 @@ spec fn first_frame_at(version: Version, flags: u8, body: [u8]) -> Int? {
   if body.size < 4 { return none }
   declared = try sizes.frame_size_value(version, body[..4])
   end = if version == :v2_3 { declared + 4 } else { declared }
-  if declared >= 6 and end <= body.size { end } else { none }
+  if declared >= 6 and end <= body.size and has_size_for_its_flags(version, body[..end]) {
+    end
+  } else {
+    none
+  }
 }
 
 spec fn are_defined(version: Version, flags: u8) -> Bool {
@@ -231,10 +235,28 @@ fn extended_size(version: Version, body: [u8]) -> Size {
 
   if body.size >= 4 and version.read_frame_size(body[..4]) is some(declared) {
     size = if version == :v2_3 { declared + 4 } else { declared }
-    if declared >= 6 and size <= body.size { return size }
+    if declared >= 6 and size <= body.size and has_size_for_its_flags(version, body[..size]) {
+      return size
+    }
   }
 
   fail Refusal.damaged("its extended header has an impossible size")
+}
+
+// The flags say which fields an extended header has, and anything more could be hidden frames. If
+// there's a flag that the version doesn't define, we can only go by the size.
+fn has_size_for_its_flags(version: Version, extended: [u8]) -> Bool {
+  match (version, extended) {
+    (:v2_3, [_, _, _, _, 0, 0, ..]) => extended.size == 10
+    (:v2_3, [_, _, _, _, 0x80, 0, ..]) => extended.size == 14  // It has a CRC.
+    (:v2_4, [_, _, _, _, 1, flags, ..]) if (flags & 0x8f) == 0 => {
+      update = if (flags & 0x40) != 0 { 1 } else { 0 }
+      crc = if (flags & 0x20) != 0 { 6 } else { 0 }
+      restrictions = if (flags & 0x10) != 0 { 2 } else { 0 }
+      extended.size == 6 + update + crc + restrictions
+    }
+    else => true
+  }
 }
 
 // Returns the bytes of a tag like this one that holds `contents`, which are whole frames.
@@ -282,7 +304,7 @@ pub fn Tag.write(self, contents: [u8]) -> List<u8> {
 // Refuses an extended header that says anything about the frames, since an edit could falsify it.
 fn Tag.updated_extended(self, padding: StoredSize) -> List<u8> {
   claim if succeeds { result.size == @extended.size }
-  claim if succeeds and result.size >= 4 { result[..4] == @extended[..4] }
+  claim if succeeds and result.size >= 6 { result[..6] == @extended[..6] }
 
   match (@header.version, @extended[..]) {
     (_, []) => []
