@@ -62,6 +62,13 @@ test "a size that takes in the next chapter or table is damage" {
   )
 }
 
+test "a title whose size takes in the next frame is damage" {
+  too_large = frame(4, "TIT2", concat([[0], "Intro", [0], frame(4, "APIC", "picture")]))
+  expect chapter_in(chap(4, "c1", 0, 1, too_large)) fails :damaged(
+    "a title of chapter c1 has a frame inside it, so its size may be too large"
+  )
+}
+
 test "nested sizes follow the tag's version too" {
   expect chapter_in(chap(4, "c1", 0, 1, title(3, "x".repeat(199)))) fails :damaged(
     "the size of frame 1 of chapter c1 (TIT2) isn't in seven bits per byte"
