@@ -134,3 +134,29 @@ test "no byte of the headers hides a chapter or a table" {
     }
   }
 }
+
+// Nor does this, which looks for the frames' own bytes.
+test "no byte that's changed elsewhere makes a new title cost a picture or a link" {
+  set_time_limit(120s)
+  major = each(3, 4)
+  kept = [frame(major, "APIC", "pict"), frame(major, "WXXX", "link".bytes + zeros(2))]
+  old_title = frame(
+    major,
+    "TIT2",
+    each(concat([[0], "A"]), concat([[0], "A", [0]]), concat([[1, 0xff, 0xfe], "A", [0, 0, 0]])),
+  )
+  nested = concat([old_title, kept[0], old_title, kept[1]])
+  owner = each(chap(major, "a", 0, 1, nested), ctoc(major, "a", "", nested))
+  good = tag(major, owner) + audio()
+  wanted: Edit = :set(Id.read("a") else panic("a valid ID"), Changes { title: "New" })
+  expect episodes.apply(good, wanted).file != good
+  for position in 0..good.size - audio().size {
+    var file = copy good
+    for byte in 0..=255 {
+      file[position] = u8(byte)
+      after = episodes.apply(file, wanted).file catch _ { continue }
+      lost = kept.filter(bytes => file.contains(bytes) and not after.contains(bytes))
+      expect (position, byte, lost.size) == (position, byte, 0)
+    }
+  }
+}
