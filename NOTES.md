@@ -37,9 +37,9 @@
   it isn't marked top-level. If there are several and not exactly one is, `add` needs `--table`.
 - A table that loses its last entry is removed, title and all, unless it holds unrecognized frames.
 - Damage includes data in the padding, a 2.4 tag with 2.3 sizes, an extended header whose size isn't
-  the one that its flags call for, a title that isn't valid text, a CHAP or CTOC frame inside
-  another, an ID that's used twice, an entry that names nothing, and tables that form a loop. For
-  the last three, `list` prints what's there before it fails.
+  the one that its flags call for, a title that isn't valid text or has a frame inside it, a CHAP or
+  CTOC frame inside another, an ID that's used twice, an entry that names nothing, and tables that
+  form a loop. For the last three, `list` prints what's there before it fails.
 - A tag is damaged too if a whole frame or a footer comes right after its end, since its header
   must have left that out. The start of a WAV or another known format doesn't count as a frame.
   Anything else there, even zeros, is kept as audio.

@@ -69,6 +69,11 @@ test "a title whose size takes in the next frame is damage" {
   )
 }
 
+test "a title in capitals that's filled out with zeros isn't taken for a frame" {
+  filled = frame(4, "TIT2", concat([[0], "NEWS 2027", zeros(30)]))
+  expect chapter_in(chap(4, "c1", 0, 1, filled)).subframes.title == "NEWS 2027"
+}
+
 test "nested sizes follow the tag's version too" {
   expect chapter_in(chap(4, "c1", 0, 1, title(3, "x".repeat(199)))) fails :damaged(
     "the size of frame 1 of chapter c1 (TIT2) isn't in seven bits per byte"

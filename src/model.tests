@@ -1,5 +1,6 @@
 // A slow, plain reader of ID3v2 tags, written from the standard and NOTES.md with none of the
 // program's code. It says whether a tag is good, and what it holds.
+import ./samples { zeros }
 
 pub data Raw { id: Text, flags: Int = 0, body: List<u8> }
 
@@ -138,6 +139,13 @@ fn element(major: Int, raw: Raw, tag_flags: u8) -> Element? {
 
   (found.nested, found.padding) = try split(major, rest)
   if found.nested.any(inner => inner.id is "CHAP" | "CTOC") { return none }
+  for title in found.nested.filter(inner => inner.id == "TIT2") {
+    for at in 0..title.body.size - 9 {
+      inner = first_frame(major, title.body[at..] + zeros(found.padding)) else continue
+      if not inner.body.is_empty() { return none }
+    }
+  }
+
   _ = try found.title_values(major)
   found
 }

@@ -30,7 +30,9 @@ spec fn title_in(version: Version, nested: [Frame]) -> Text? {
 pub spec fn Subframes.is_valid(self, version: Version) -> Bool {
   opaque
   title_in(version, @frames) == @title and every frame in @frames {
-    frames.is_valid(version, frame) and not frames.is_chap_or_ctoc(frame)
+    frames.is_valid(version, frame)
+      and not frames.is_chap_or_ctoc(frame)
+      and not is_overlong_title(version, frame, @padding)
   }
 }
 
@@ -56,6 +58,11 @@ pub fn read(version: Version, bytes: [u8], owner: Str) -> Subframes {
     fail Refusal.damaged("{owner} has a chapter or a table inside it, so its size may be too large")
   }
 
+  // Such a frame would pass for text, and be deleted with the title.
+  if run.frames.any(frame => is_overlong_title(version, frame, run.padding)) {
+    fail Refusal.damaged("a title of {owner} has a frame inside it, so its size may be too large")
+  }
+
   var title = ""
   if run.frames.first_where(frame => frame.has_id("TIT2")) is some(frame) {
     title = text_frames.decode(version, frame.contents(version, "the title of {owner}"))
@@ -63,6 +70,20 @@ pub fn read(version: Version, bytes: [u8], owner: Str) -> Subframes {
   }
 
   Subframes { frames: run.frames, title, padding: run.padding }
+}
+
+// Whether this is a title with another frame in its body. Zeros at the end of that frame may have
+// been taken for `padding`. An empty frame doesn't count, as it looks like a word with zeros after.
+fn is_overlong_title(version: Version, frame: Frame, padding: Size) -> Bool {
+  if not frame.has_id("TIT2") { return false }
+
+  body = frame.body()
+  for at in 0..body.size {
+    size = frames.announced_size(version, body[at..]) else continue
+    if frames.header_size < size <= body.size - at + padding { return true }
+  }
+
+  false
 }
 
 pub fn Subframes.write(self, edit out: List<u8>) {
@@ -88,12 +109,13 @@ pub fn Subframes.set_title(edit self, version: Version, title: Str) {
     original = copy @frames.first_where(frame => frame.has_id("TIT2"))
 
     body = text_frames.encode(version, title)
-    if text_frames.decode(version, body) != title {
+    frame = frames.revise(version, "TIT2", original, body, "the old title")
+    if text_frames.decode(version, body) != title or is_overlong_title(version, frame, @padding) {
       fail Refusal.bad_edit("that title wouldn't read back as it was given")
     }
 
     // It goes first, since some players look no further for it.
-    kept.insert(0, frames.revise(version, "TIT2", original, body, "the old title"))
+    kept.insert(0, frame)
   }
 
   @frames = kept
