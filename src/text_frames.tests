@@ -15,6 +15,10 @@ test "a zero ends the text in 2.3, and separates values in 2.4" {
   expect decode(:v2_4, [1, 0xff, 0xfe, 'a', 0, 0, 0, 0xfe, 0xff, 0, 'b']) == "a / b"
 }
 
+test "a 2.3 title in UTF-16 may be filled out with an odd number of zeros" {
+  expect decode(:v2_3, [1, 0xff, 0xfe, 'a', 0, 0, 0, 0]) == "a"
+}
+
 test "invalid text is refused" {
   version = each(Version.all)
   expect decode(version, []) is none
