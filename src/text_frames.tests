@@ -43,3 +43,29 @@ test "any text without a zero reads back" (version: Version, pieces: List<Char>)
 
   expect decode(version, encode(version, text)) == text
 }
+
+// The text with its terminator, in each of the four encodings that can hold it.
+fn terminated_bodies(text: Str) -> List<List<u8>> {
+  units = utf_16_units(text) + [0]
+  big_endian = units.flat_map(unit => copy unit.be_bytes()[..])
+  little_endian = units.flat_map(unit => copy unit.le_bytes()[..])
+  var bodies: List<List<u8>> = [
+    [1, 0xff, 0xfe] + little_endian,
+    [1, 0xfe, 0xff] + big_endian,
+    [2] + big_endian,
+    concat([[3], text, [0]]),
+  ]
+  if units.all(unit => unit <= 0xff) { bodies.push([0] + units.map(unit => u8(unit))) }
+  bodies
+}
+
+test "in 2.3, nothing after the terminator matters" (pieces: List<Char>, after: List<u8>) {
+  var text = ""
+  for piece in pieces {
+    if Int(piece) != 0 { text.push_char(piece) }
+  }
+
+  // In UTF-16, these have two zero bytes side by side that aren't a terminator.
+  text += each("", "aĀa")
+  for body in terminated_bodies(text) { expect decode(:v2_3, body + after) == text }
+}
