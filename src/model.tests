@@ -153,8 +153,14 @@ fn element(major: Int, raw: Raw, tag_flags: u8) -> Element? {
 // The values in the first title, or none if it isn't valid text.
 pub fn Element.title_values(self, major: Int) -> List<Text>? {
   title = @nested.first_where(raw => raw.id == "TIT2") else return List<Text>()
-  body = try title.unpacked(major)
-  text = match try body.first() {
+  var body = try title.unpacked(major)
+  encoding = try body.first()
+  width = if encoding is 1 | 2 { 2 } else { 1 }
+  var end = 1
+  while end < body.size and not body[end..].starts_with(zeros(width)) { end += width }
+  if major == 3 { body.truncate(end) }
+
+  text = match encoding {
     0 => Text.from_latin1(body[1..])
     1 => try from_utf_16(body[1..], none)
     2 => try from_utf_16(body[1..], 0)
@@ -162,8 +168,7 @@ pub fn Element.title_values(self, major: Int) -> List<Text>? {
     else => return none
   }
 
-  parts = text.split(0).map(part => copy part)
-  parts[..if major == 3 { 1 } else { parts.size }].filter(part => not part.is_empty())
+  text.split(0).map(part => copy part).filter(part => not part.is_empty())
 }
 
 // `fixed` is the position of each unit's high byte, or none if byte-order marks give it.

@@ -13,7 +13,9 @@ pub fn decode(version: Version, body: [u8]) -> Text? { (try values(version, body
 // 2.3 too, since many programs write them there and their meaning is clear.
 pub fn values(version: Version, body: [u8]) -> List<Text>? {
   encoding = try body.first()
-  stored = body[1..]
+
+  // A zero ends the text in 2.3, whatever comes after it. In 2.4 it separates several values.
+  stored = if version == :v2_3 { before_terminator(encoding, body[1..]) } else { body[1..] }
   text = if encoding == latin_1 {
     Text.from_latin1(stored)
   } else if encoding == utf_16_with_mark or encoding == utf_16_big_endian {
@@ -24,11 +26,17 @@ pub fn values(version: Version, body: [u8]) -> List<Text>? {
     return none
   }
 
-  // A zero ends the text in 2.3, and separates several values in 2.4.
-  match version {
-    :v2_3 => [copy text.cut(0).0]
-    :v2_4 => text.split(0).filter(value => not value.is_empty()).map(value => copy value)
+  text.split(0).filter(value => not value.is_empty()).map(value => copy value)
+}
+
+fn before_terminator(encoding: u8, stored: [u8]) -> [u8] {
+  if encoding != utf_16_with_mark and encoding != utf_16_big_endian { return stored.cut(0).0 }
+
+  for at in 0..stored.size by 2 {
+    if stored.be16(at) == 0 { return stored[..at] }
   }
+
+  stored
 }
 
 // With `has_marks`, each value begins with a byte-order mark, though a later one may leave it out.
