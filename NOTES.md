@@ -49,3 +49,4 @@
 - If a chapter has several titles, the first is shown, and a new one replaces them all. Several
   values in one 2.4 title are shown with " / " between them.
 - An ID is shown and typed with %XX for a space, a percent sign or a byte that isn't visible ASCII.
+- In `list`, a row whose ID or table title takes more than 100 bytes isn't lined up with the others.

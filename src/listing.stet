@@ -4,6 +4,9 @@ import ./elements { Chapter, Table }
 import ./outlines { Outline }
 import ./timestamps { Timestamp }
 
+// A longer cell doesn't widen its column, since every other row would be padded to match it.
+const max_aligned_size = 100
+
 pub fn format(outline: Outline) -> Text {
   count = outline.chapters.size.with_noun("chapter")
   chapters = outline.chapters.sorted_by(chapter => chapter.start)
@@ -15,7 +18,20 @@ pub fn format(outline: Outline) -> Text {
 fn section(take headings: List<Text>, take rows: List<List<Text>>) -> Text {
   if rows.is_empty() { return "" }
   rows.insert(0, headings)
-  "\n{unicode.format_table(rows, [])}"
+  aligned = unicode.format_table(rows.map(row => if can_align(row) { copy row } else { [] }), [])
+
+  var text = "\n"
+  for at, line in aligned.lines() {
+    row = rows.get(at) else panic("a table has one line for each row")
+    text.add(if can_align(row) { "{line}\n" } else { unicode.format_table([row], []) })
+  }
+
+  text
+}
+
+// Only the first three cells are padded, so the fourth can be any size.
+fn can_align(row: [Text]) -> Bool {
+  row.first_items(3).all(cell => cell.size <= max_aligned_size)
 }
 
 fn chapter_row(chapter: Chapter) -> List<Text> {
