@@ -1,0 +1,52 @@
+#!/usr/bin/env python3
+"""Checks that the built program, $PROGRAM, doesn't pay for a long field once for each frame."""
+import os
+import resource
+import struct
+import subprocess
+from pathlib import Path
+
+LONG = 2_000_000
+MANY = 50_000
+EPISODE = Path("episode.mp3")
+COMMANDS = [
+    ["list"],
+]
+
+
+def frame(name, body):
+    return name + struct.pack(">IH", len(body), 0) + body
+
+
+def chapter(name, nested=b""):
+    return frame(b"CHAP", name + b"\0" + bytes(8) + b"\xff" * 8 + nested)
+
+
+def episode(length, count):
+    body = chapter(b"c" * length, frame(b"PRIV", b"x") * count)
+    size = bytes(len(body) >> shift & 127 for shift in (21, 14, 7, 0))
+    return b"ID3\3\0\0" + size + body + b"\xff\xfb"
+
+
+def cpu_seconds_so_far():
+    usage = resource.getrusage(resource.RUSAGE_CHILDREN)
+    return usage.ru_utime + usage.ru_stime
+
+
+def cpu_seconds(file, command, *arguments):
+    EPISODE.write_bytes(file)
+    before = cpu_seconds_so_far()
+    subprocess.run(
+        [os.environ["PROGRAM"], command, EPISODE, *arguments], stdout=subprocess.DEVNULL, check=True
+    )
+    return cpu_seconds_so_far() - before
+
+
+# The two together should cost about the sum of what each costs alone, and not the product.
+files = [episode(LONG, 1), episode(1, MANY), episode(LONG, MANY)]
+for command in COMMANDS:
+    long, many, both = (cpu_seconds(file, *command) for file in files)
+    apart = long + many
+    assert both <= 4 * apart + 0.5, f"{command[0]} took {both:.1f} s, and {apart:.1f} s apart"
+
+EPISODE.unlink()
