@@ -11,6 +11,9 @@ MANY = 50_000
 EPISODE = Path("episode.mp3")
 COMMANDS = [
     ["list"],
+    ["add", "--start", "0", "--end", "1"],
+    ["set", "a", "--title", "New"],
+    ["remove", "a"],
 ]
 
 
@@ -22,8 +25,26 @@ def chapter(name, nested=b""):
     return frame(b"CHAP", name + b"\0" + bytes(8) + b"\xff" * 8 + nested)
 
 
+def table(name, entries, nested=b"", flags=1):
+    listed = b"".join(entry + b"\0" for entry in entries)
+    return frame(b"CTOC", name + bytes([0, flags, len(entries)]) + listed + nested)
+
+
 def episode(length, count):
-    body = chapter(b"c" * length, frame(b"PRIV", b"x") * count)
+    """Has each field that can be long with this length, and `count` of each thing that repeats."""
+    others = frame(b"APIC", b"p" * length) + frame(b"PRIV", b"x") * count
+    titles = frame(b"TIT2", b"\0" + b"x" * length) + frame(b"TIT2", b"\0x") * count
+    nested = titles + others + bytes(length)
+    long_id = b"c" * length
+    body = b"".join([
+        others,
+        table(b"t" * length, [b"a", long_id], nested, flags=3),
+        *(table(b"t%d" % n, [b"a", b"ch%d" % n]) for n in range(count)),
+        chapter(b"a", nested),
+        chapter(long_id, nested),
+        *(chapter(b"ch%d" % n) for n in range(count)),
+        bytes(length),
+    ])
     size = bytes(len(body) >> shift & 127 for shift in (21, 14, 7, 0))
     return b"ID3\3\0\0" + size + body + b"\xff\xfb"
 
