@@ -214,7 +214,7 @@ pub fn read(version: Version, bytes: [u8], place: Str) -> Run {
       }
     }
 
-    frame = read_first(version, bytes[at..], "frame {frames.size + 1} of {place}")
+    frame = read_first(version, bytes[at..], frames.size + 1, place)
     at += frame.bytes.size
     frames.push(frame)
   }
@@ -247,7 +247,8 @@ proof fn what_comes_next(version: Version, bytes: [u8], row: [Frame], count: Int
   if count < row.size { prove row == row[..count] + [row[count]] + row[count + 1..] }
 }
 
-fn read_first(version: Version, bytes: [u8], name: Str) -> Frame {
+// `number` and `place` are only joined for a message, since `place` may hold a very long ID.
+fn read_first(version: Version, bytes: [u8], number: Int, place: Str) -> Frame {
   claim if succeeds {
     bytes.starts_with(result.bytes) and is_valid(version, result)
   }
@@ -256,17 +257,23 @@ fn read_first(version: Version, bytes: [u8], name: Str) -> Frame {
     if is_valid(version, frame) and bytes.starts_with(frame.bytes) { succeeds and result == frame }
   }
 
-  if bytes.size < header_size { fail Refusal.damaged("{name} is cut off inside its header") }
+  if bytes.size < header_size {
+    fail Refusal.damaged("frame {number} of {place} is cut off inside its header")
+  }
+
   if not is_valid_id(bytes[..4]) {
-    fail Refusal.damaged("{name} has no valid ID, so a size before it may be wrong")
+    fail Refusal.damaged(
+      "frame {number} of {place} has no valid ID, so a size before it may be wrong"
+    )
   }
 
   id = bytes[..4].utf8_lossy()
-  size = version.read_frame_size(bytes[4..8])
-    else fail Refusal.damaged("the size of {name} ({id}) isn't in seven bits per byte")
+  size = version.read_frame_size(bytes[4..8]) else fail Refusal.damaged(
+    "the size of frame {number} of {place} ({id}) isn't in seven bits per byte"
+  )
   left = bytes.size - header_size
   if size > left {
-    fail Refusal.damaged("{name} ({id}) needs {size} bytes, but has {left}")
+    fail Refusal.damaged("frame {number} of {place} ({id}) needs {size} bytes, but has {left}")
   }
 
   Frame { bytes: bytes[..header_size + size] }
