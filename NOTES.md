@@ -10,6 +10,22 @@
   size that's too large, and refuse the tag, since `remove` would delete a chapter that isn't shown.
 - **Should a byte offset past the end of the file move with the audio?** It does, so that it can't
   come to point at the wrong audio when the tag grows.
+- **Should a second tag, or one at the end of the file, stop an edit?** It doesn't. Its chapters
+  aren't listed, and their byte offsets go stale if the audio moves. Refusing would be safer, but
+  would lock every file that has a harmless second tag.
+- **Is it damage if an extended header's CRC or padding size is wrong?** Neither is compared. A tag
+  with a CRC is listed but never edited, and an edit corrects the padding size.
+- **Is it damage if an unrecognized frame has chapters inside it?** We don't look, since it may be an
+  attached file. So one whose size is too large can hide chapters, though their bytes survive.
+- **Should there be a way to repair a damaged tag?** There's none, so even one bad title stops every
+  command, including the `set --title` that would replace it.
+- **Should an emptied top-level table stay while there are other tables?** It goes. If one other
+  table is left, `add` then uses that, and a player that follows the top-level one finds nothing.
+- **Where does a table with no chapters belong in time order?** After everything else. So one that's
+  emptied but kept moves to the end of its parent, and a parent with one in the middle isn't sorted.
+- **Should `add` nest tables by itself once one has 255 entries?** It refuses the 256th.
+- **Should an edit that was saved exit with 0 if its report can't be printed?** It exits with 101 or
+  141, so a script that tries `add` again gets the chapter twice.
 
 ## Rules that must always hold
 
@@ -45,7 +61,8 @@
   Anything else there, even zeros, is kept as audio.
 - A frame that an edit changes loses its read-only flag, as the standard asks.
 - A title is written as UTF-8 in 2.4, and as Latin-1 or else UTF-16 in 2.3. It can't hold control
-  characters. All four encodings are read in both versions.
+  characters. All four encodings are read in both versions. In 2.3, whatever follows the text's
+  terminator is ignored, unless it holds a frame.
 - If a chapter has several titles, the first is shown, and a new one replaces them all. Several
   values in one 2.4 title are shown with " / " between them.
 - An ID is shown and typed with %XX for a space, a percent sign or a byte that isn't visible ASCII.

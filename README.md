@@ -27,7 +27,8 @@ The last of those prints:
 A time is `[[HOURS:]MINUTES:]SECONDS[.mmm]`. `add` lists the chapter in the top-level table, which
 it creates if there's no table, or in the one that `--table ID` names. `set` can retitle a table
 too, and `--title ''` takes a title away. The exit code is 1 if the tag or the edit is refused, 2
-for a mistake on the command line, and 3 if a file can't be read or written.
+for a mistake on the command line, and 3 if a file can't be read or written. If the output can't be
+printed, it may also be 101, or 141 for a closed pipe. An edit has been saved by then.
 
 An edit puts a new file in the old one's place, so other hard links keep the old contents. It takes
 about three times the file's size in memory, and more if most of the file is tag. `list` reads only
@@ -41,9 +42,9 @@ the tag.
 | A compressed or encrypted chapter or table, or the first title in one | refused | refused |
 | An unsynchronised tag | works | refused |
 | An extended header with a CRC or restrictions | works, without checking the CRC | refused |
-| A chapter, table or title that's grouped, unsynchronised or has a data length | works | refused if that frame would change |
+| A chapter, table or title that's grouped, unsynchronised or has a data length | works | refused if that frame would change, though it can be removed |
 | An audio seek index (ASPI) | works | refused if the audio would move |
-| A second tag, one at the end of the file, or one inside a WAV or an M4A | not seen | kept as if it were audio |
+| A second tag, one at the end of the file, or one inside a WAV or an M4A | not seen | kept as if it were audio, so its byte offsets aren't moved |
 
 Other frames are kept however they're stored, even if they're compressed. A chapter's picture or
 link is kept but not shown. There are no commands for building nested tables, and a table holds at
@@ -71,7 +72,8 @@ These are proved too:
 
 - Frame sizes, nested ones included, are read and written as ordinary integers in 2.3 and with seven
   bits per byte in 2.4, and the tag's size with seven bits in both. Reading a tag or a row of nested
-  frames skips nothing but zeros. For a tag that's unsynchronised, these are only tested.
+  frames skips nothing but zeros and the extended header. For a tag that's unsynchronised, these
+  are only tested.
 - A tag is refused if a whole frame or its own footer comes right after where it says that it ends,
   unless that frame's ID is the marker of another format, such as RIFF. That `list` reads far enough
   to see it is only tested.
@@ -81,16 +83,20 @@ These are proved too:
 ## What's checked on every call
 
 - An edit leaves no ID used twice, no entry that names nothing, and no loop among the tables.
-- A new title decodes to the text that you gave.
+- A new title decodes to the text that you gave, and can't be taken for one with a frame inside it.
 
 ## What's only tested
 
 - That a sensible edit is accepted, and that a refusal gives the right reason.
-- That other damage is noticed. A tag has no checksum, so damage that leaves it well formed can't be
-  noticed, such as a changed time, or a picture whose size takes in exactly the frames after it.
+- That an edit is refused for a CRC, restrictions, a seek index or a file that isn't MP3 or AAC, and
+  that the header's flags and the extended header are kept.
+- That other damage is noticed, such as an extended header or a title whose size takes in a frame.
+  No checksum is checked, so damage that leaves a tag well formed isn't noticed, such as a changed
+  time, or a picture whose size takes in exactly the frames after it.
 - The way from the command line to the edit and from its bytes to the disk, that a refused edit
   leaves the file alone, and surviving a crash, a failing disk or two edits at once.
-- The text encodings, reading and showing times, and what `list` prints.
+- The text encodings, reading and showing times and IDs, and what `list` prints.
+- That time and output grow in step with the tag's size.
 - The order of chapters and entries, which table is the default, that no table or entry is added
   needlessly, that an emptied table goes, finding loops, and the flags of a frame that's changed.
 
