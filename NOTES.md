@@ -2,35 +2,17 @@
 
 ## Open questions about the spec
 
-- **Does "unrecognized frames survive" cover a chapter that's being removed?** We take it that a
-  chapter's picture or link belongs to the chapter, and goes with it. No other edit drops one.
-- **What about a frame that's flagged "discard if the tag is altered"?** ID3v2 says to drop it, and
-  SPEC.md says that it survives. It survives.
-- **Is a CHAP or CTOC frame inside another one damage, or an unrecognized frame?** We take it for a
-  size that's too large, and refuse the tag, since `remove` would delete a chapter that isn't shown.
-- **Should a byte offset past the end of the file move with the audio?** It does, so that it can't
-  come to point at the wrong audio when the tag grows.
 - **Should a second tag, or one at the end of the file, stop an edit?** It doesn't. Its chapters
   aren't listed, and their byte offsets go stale if the audio moves. Refusing would be safer, but
   would lock every file that has a harmless second tag.
-- **Is it damage if an extended header's CRC or padding size is wrong?** Neither is compared. A tag
-  with a CRC is listed but never edited, and an edit corrects the padding size.
-- **Is it damage if an unrecognized frame has chapters inside it?** We don't look, since it may be an
-  attached file. So one whose size is too large can hide chapters, though their bytes survive.
-- **Should there be a way to repair a damaged tag?** There's none, so even one bad title stops every
-  command, including the `set --title` that would replace it.
-- **Should an emptied top-level table stay while there are other tables?** It goes. If one other
-  table is left, `add` then uses that, and a player that follows the top-level one finds nothing.
-- **Where does a table with no chapters belong in time order?** After everything else. So one that's
-  emptied but kept moves to the end of its parent, and a parent with one in the middle isn't sorted.
-- **Should `add` nest tables by itself once one has 255 entries?** It refuses the 256th.
 - **Should an edit that was saved exit with 0 if its report can't be printed?** It exits with 101 or
   141, so a script that tries `add` again gets the chapter twice.
 
 ## Rules that must always hold
 
 1. An edit never changes my audio.
-2. Frames that the editor doesn't know survive an edit byte for byte, inside chapters too.
+2. Frames that the editor doesn't know survive an edit byte for byte, inside chapters too, unless
+   they're in the chapter that I remove.
 3. Every size is read and written the way the tag's version says, nested ones included.
 4. If my tag is damaged or can't be rewritten safely, I'm told why, and my file is left alone.
 5. An edit changes only what I asked for, and the table of contents stays in step with it.
@@ -40,18 +22,25 @@
 
 - An edit writes the other frames first, then the tables, then the chapters. One that changes
   nothing leaves the file as it is.
+- A removed chapter takes its nested frames with it, such as a picture or a link.
+- A frame that's flagged "discard if the tag is altered" survives, though ID3v2 says to drop it.
 - A tag keeps its size while its frames fit, even if none is left. Otherwise it grows, with 1,024
   bytes of padding. A tag with a footer has no padding.
 - A file with no tag gets a 2.3 tag, but only if it starts with MP3 or AAC audio.
-- A chapter's byte offsets count from the start of the file, so they move with the audio. One that
-  points before the audio is left alone. Changing a time drops the offset that went with it.
+- A chapter's byte offsets count from the start of the file, so they move with the audio, even one
+  past the end of the file. One that points before the audio is left alone. Changing a time drops
+  the offset that went with it.
 - Chapters may overlap, leave gaps or have no length. No edit makes one end before it starts, but
   one that already does can be listed and mended. Times aren't compared with the audio's length.
 - Chapter frames and ordered tables that were in time order stay so. In any other order, a new
   chapter goes last and nothing moves.
+- A table with no chapters sorts last. So one that's emptied but kept moves to the end of its
+  parent, and a parent with one in the middle doesn't count as being in time order.
 - The first table lists all of the tag's chapters. If there's only one table, `add` uses it even if
   it isn't marked top-level. If there are several and not exactly one is, `add` needs `--table`.
+- A table's 256th entry is refused. `add` doesn't nest tables to make room.
 - A table that loses its last entry is removed, title and all, unless it holds unrecognized frames.
+  The top-level table goes as any other does.
 - Damage includes data in the padding, a 2.4 tag with 2.3 sizes, an extended header whose size isn't
   the one that its flags call for, a title that isn't valid text or has a frame inside it, a CHAP or
   CTOC frame inside another, an ID that's used twice, an entry that names nothing, and tables that
@@ -59,6 +48,12 @@
 - A tag is damaged too if a whole frame or a footer comes right after its end, since its header
   must have left that out. The start of a WAV or another known format doesn't count as a frame.
   Anything else there, even zeros, is kept as audio.
+- A damaged tag is never repaired. Even one bad title stops every command, including the
+  `set --title` that would replace it.
+- An extended header's CRC and padding size aren't compared with the tag. An edit corrects the
+  padding size.
+- An unrecognized frame isn't searched for chapters, since it may be an attached file. So one whose
+  size is too large can hide chapters, though their bytes survive.
 - A frame that an edit changes loses its read-only flag, as the standard asks.
 - A title is written as UTF-8 in 2.4, and as Latin-1 or else UTF-16 in 2.3. It can't hold control
   characters. All four encodings are read in both versions. In 2.3, whatever follows the text's
