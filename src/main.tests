@@ -228,3 +228,65 @@ test "a file with any one byte changed is edited as the model says, or left alon
     }
   })
 }
+
+// ## Tags that follow the first
+
+fn intro(major: Int, offsets: (Int, Int) = (0, 0)) -> List<u8> {
+  ctoc(major, "toc", "a") + chap(major, "a", 0, 10_000, title(major, "Intro"), offsets)
+}
+
+// Expects that the command is refused for another tag, and that ep.mp3 still holds `file`.
+fn expect_another_tag(arguments: Str, file: [u8]) {
+  ran = run_command(arguments)
+  expect (arguments, ran.exit_code, ran.stdout) == (arguments, 1, "")
+  expect ran.stderr.contains("another tag") and read_file_bytes("ep.mp3") == file
+}
+
+test "chapters in a second tag stop list and add" with scenarios {
+  file = concat([tag(3, title(3, "Episode 7")), tag(3, intro(3, offsets: (102, 0))), "the audio"])
+  with_episode(file, () => {
+    expect_another_tag("list ep.mp3", file)
+    expect_another_tag("add ep.mp3 --start 10 --end 20", file)
+  })
+}
+
+test "chapters in a third tag, after a footer, stop remove" with scenarios {
+  second = tag(4, title(4, "Episode 7"), flags: 0x10)
+  file = concat([tag(3, intro(3) + zeros(8)), second, tag(4, intro(4)), "the audio"])
+  with_episode(file, () => expect_another_tag("remove ep.mp3 a", file))
+}
+
+test "a second tag that's cut short stops set" with scenarios {
+  file = tag(4, intro(4)) + tag(3, title(3, "Episode 7") + intro(3))[..34]
+  with_episode(file, () => expect_another_tag("set ep.mp3 a --title Hello", file))
+}
+
+test "a second tag that only mentions chapters is kept" with scenarios {
+  rest = concat([tag(4, title(4, "CHAP and CTOC") + zeros(6)), "the audio"])
+  expected = """
+    ID3v2.3 tag with 2 chapters
+
+    CHAPTER  START         END           TITLE
+    a        00:00:00.000  00:00:10.000  Intro
+    ch2      00:00:10.000  00:00:20.000  News
+
+    TABLE  KIND                TITLE  ENTRIES
+    toc    top-level, ordered         a ch2
+
+    """
+  with_episode(tag(3, intro(3)) + rest, () => {
+    expect run_command("add ep.mp3 --start 10 --end 20 --title News")
+      == CommandResult { stdout: "added chapter ch2\n" }
+    expect read_file_bytes("ep.mp3") is some(after) and after.ends_with(zeros(1024) + rest)
+    expect run_command("list ep.mp3") == CommandResult { stdout: expected }
+  })
+}
+
+test "a second tag that's ID3v2.2 is kept" with scenarios {
+  rest = concat([tag(2, concat(["TT2", [0, 0, 4, 0], "Ep7"])), "the audio"])
+  with_episode(tag(3, intro(3)) + rest, () => {
+    expect run_command("set ep.mp3 a --title Hello") == CommandResult { stdout: "updated a\n" }
+    body = ctoc(3, "toc", "a") + chap(3, "a", 0, 10_000, title(3, "Hello"), offsets: (0, 0))
+    expect read_file_bytes("ep.mp3") == tag(3, body) + rest
+  })
+}
