@@ -8,6 +8,7 @@ import ./frames { Frame }
 import ./links
 import ./outlines { Outline }
 import ./refusal { Refusal }
+import ./sizes { Version }
 import ./tags { Tag }
 
 // `report` is a line that says what was done.
@@ -18,6 +19,9 @@ pub fn apply(file: [u8], wanted: Edit) -> Edited {
   claim if succeeds {
     result.file[tags.tag_end(result.file)..] == file[tags.tag_end(file)..]
   }
+
+  // No edit is made while a tag that follows the first holds chapters, or might.
+  claim if succeeds { hides_no_chapters(file[tags.tag_end(file)..]) }
 
   spec old_tag = tag_of(file)
   spec before = outlines.read(old_tag.header.version, old_tag.frames)
