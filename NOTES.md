@@ -2,9 +2,8 @@
 
 ## Open questions about the spec
 
-- **Should a second tag, or one at the end of the file, stop an edit?** It doesn't. Its chapters
-  aren't listed, and their byte offsets go stale if the audio moves. Refusing would be safer, but
-  would lock every file that has a harmless second tag.
+- **Should a seek index (ASPI) in a following tag stop an edit that moves the audio?** One in the
+  first tag does. A following tag with no chapters counts as harmless, so its index goes stale.
 - **Should an edit that was saved exit with 0 if its report can't be printed?** It exits with 101 or
   141, so a script that tries `add` again gets the chapter twice.
 
@@ -17,6 +16,7 @@
 4. If my tag is damaged or can't be rewritten safely, I'm told why, and my file is left alone.
 5. An edit changes only what I asked for, and the table of contents stays in step with it.
 6. A crash, a full disk or a second edit at the same time never leaves half a file or loses an edit.
+7. If a tag that directly follows the first one has chapters, I'm told so, and my file is left alone.
 
 ## Other rules
 
@@ -48,6 +48,11 @@
 - A tag is damaged too if a whole frame or a footer comes right after its end, since its header
   must have left that out. The start of a WAV or another known format doesn't count as a frame.
   Anything else there, even zeros, is kept as audio.
+- A following tag is too damaged to tell if its header, extended header, row of frames, padding or
+  footer would be refused in a first tag, or if a frame comes after its end. What its frames hold,
+  such as a bad title, doesn't matter.
+- A refusal for a following tag says "another tag", and `list` prints nothing before it. It's given
+  ahead of anything that's wrong with the first tag, unless that's in the first tag's header.
 - A damaged tag is never repaired. Even one bad title stops every command, including the
   `set --title` that would replace it.
 - An extended header's CRC and padding size aren't compared with the tag. An edit corrects the

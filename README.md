@@ -32,7 +32,7 @@ printed, it may also be 101, or 141 for a closed pipe. An edit has been saved by
 
 An edit puts a new file in the old one's place, so other hard links keep the old contents. It takes
 about three times the file's size in memory, and more if most of the file is tag. `list` reads only
-the tag.
+the tags at the start, and not the audio.
 
 ## What's left out
 
@@ -44,7 +44,14 @@ the tag.
 | An extended header with a CRC or restrictions | works, without checking the CRC | refused |
 | A chapter, table or title that's grouped, unsynchronised or has a data length | works | refused if that frame would change, though it can be removed |
 | An audio seek index (ASPI) | works | refused if the audio would move |
-| A second tag, one at the end of the file, or one inside a WAV or an M4A | not seen | kept as if it were audio, so its byte offsets aren't moved |
+| A following tag that has a chapter or a table, or is too damaged to tell | refused | refused |
+| Any other following tag | not shown | kept as if it were audio, even if it has a seek index |
+| A tag further on, at the end of the file, or inside a WAV or an M4A | not seen | kept as if it were audio, so its byte offsets aren't moved |
+
+Some taggers put a new tag in front of the old one, and a player might read either. A following tag
+is an ID3v2.3 or 2.4 tag that starts exactly where the one before it ends, and all of them are
+checked. The search stops at anything else, even one zero or an ID3v2.2 tag, so chapters in a tag
+beyond that stay unseen.
 
 Other frames are kept however they're stored, even if they're compressed. A chapter's picture or
 link is kept but not shown. There are no commands for building nested tables, and a table holds at
@@ -56,6 +63,8 @@ These hold for every edit that succeeds, from the old file's bytes to the new fi
 on `apply` in src/episodes.stet.
 
 - The bytes after the tag are the same, and the new header says just where they start.
+- No following tag has a chapter or a table, and each one's frames can be read. For one that's
+  unsynchronised, this is only tested.
 - The new tag has the same version, and its frames, chapters and tables can all be read again.
 - Its unrecognized top-level frames are the same ones, byte for byte and in order.
 - So are the pictures, links and other unrecognized frames in each chapter and table, except in a
@@ -90,13 +99,14 @@ These are proved too:
 - That a sensible edit is accepted, and that a refusal gives the right reason.
 - That an edit is refused for a CRC, restrictions, a seek index or a file that isn't MP3 or AAC, and
   that the header's flags and the extended header are kept.
+- That `list` refuses the same following tags as an edit does, and that harmless ones are allowed.
 - That other damage is noticed, such as an extended header or a title whose size takes in a frame.
   No checksum is checked, so damage that leaves a tag well formed isn't noticed, such as a changed
   time, or a picture whose size takes in exactly the frames after it.
 - The way from the command line to the edit and from its bytes to the disk, that a refused edit
   leaves the file alone, and surviving a crash, a failing disk or two edits at once.
 - The text encodings, reading and showing times and IDs, and what `list` prints.
-- That time and output grow in step with the tag's size.
+- That time and output grow in step with the tag's size, and with the number of tags.
 - The order of chapters and entries, which table is the default, that no table or entry is added
   needlessly, that an emptied table goes, finding loops, and the flags of a frame that's changed.
 

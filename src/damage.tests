@@ -2,6 +2,7 @@
 import ./edits { Changes, Edit, NewChapter }
 import ./episodes
 import ./ids { Id }
+import ./leading_tags
 import ./links
 import ./model
 import ./model_edits
@@ -36,7 +37,7 @@ fn sample_frames(major: Int) -> List<u8> {
 // What `list` would show, or none if it finds no tag or refuses it.
 fn listed(file: [u8]) -> Outline? {
   {
-    found = try tags.read(file)
+    found = try leading_tags.read_first(file)
     outline = outlines.read(found.header.version, found.frames)
     _ = links.trace(outline)
     outline
@@ -62,6 +63,23 @@ test "with any one byte changed, a tag is read just when the model finds it good
       }))
 
       expect (position, byte, shown) == (position, byte, expected)
+    }
+  }
+}
+
+test "with any one byte of the following tags changed, they're allowed just as the model says" {
+  set_time_limit(120s)
+  first = tag(3, chap(3, "a", 0, 1))
+
+  // Each of these two frames is one byte away from a chapter or a table.
+  second = tag(4, number(6) + [1, 0] + frame(4, "CHAT", "x"), flags: 0x50)
+  third = tag(3, frame(3, "CTOP", "x") + zeros(2))
+  good = concat([first, second, third, each(audio(), tag(4, chap(4, "b", 0, 1)))])
+  for position in first.size..good.size {
+    var file = copy good
+    for byte in 0..=255 {
+      file[position] = u8(byte)
+      expect (position, byte, listed(file) is none) == (position, byte, model.parse(file) is none)
     }
   }
 }

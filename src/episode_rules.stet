@@ -33,19 +33,6 @@ pub proof fn reads_back(file: List<u8>, others: [Frame], outline: Outline) {
   }
 }
 
-// Each 2.3 or 2.4 tag in the row that `rest` starts with is sound, and has no chapter or table. Of
-// one that's unsynchronised, this only says that it's all there.
-spec fn hides_no_chapters(rest: [u8]) -> Bool {
-  if rest is not ['I', 'D', '3', 3 | 4, ..] { return true }
-  version: Version = if rest[3] == 3 { :v2_3 } else { :v2_4 }
-  end = tags.tag_end(rest)
-  10 <= end <= rest.size
-    and ((rest[5] & 0x80) != 0 or any row: List<Frame> {
-      tags.has_tag(rest, version, row) and every frame in row { not frames.is_chap_or_ctoc(frame) }
-    })
-    and hides_no_chapters(rest[end..])
-}
-
 // Where a byte offset points once the audio has moved from `old_start` to `new_start`.
 spec fn following(offset: u32, old_start: Int, new_start: Int) -> Int {
   if offset == 0xffff_ffff or offset < old_start { offset } else { offset - old_start + new_start }

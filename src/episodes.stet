@@ -5,10 +5,10 @@ part episode_rules
 import ./edits { Edit }
 import ./elements { Table, no_offset }
 import ./frames { Frame }
+import ./leading_tags
 import ./links
 import ./outlines { Outline }
 import ./refusal { Refusal }
-import ./sizes { Version }
 import ./tags { Tag }
 
 // `report` is a line that says what was done.
@@ -21,7 +21,7 @@ pub fn apply(file: [u8], wanted: Edit) -> Edited {
   }
 
   // No edit is made while a tag that follows the first holds chapters, or might.
-  claim if succeeds { hides_no_chapters(file[tags.tag_end(file)..]) }
+  claim if succeeds { leading_tags.hides_no_chapters(file[tags.tag_end(file)..]) }
 
   spec old_tag = tag_of(file)
   spec before = outlines.read(old_tag.header.version, old_tag.frames)
@@ -79,7 +79,7 @@ fn tag_of(file: [u8]) -> Tag {
 
   claim if succeeds and (result.header.flags & 0x80) == 0 { is_editable(result, file) }
 
-  tags.read(file) else first_tag(file)
+  leading_tags.read_first(file) else first_tag(file)
 }
 
 // Returns the file with `outline` in place of its chapters and tables.

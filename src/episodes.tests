@@ -142,14 +142,19 @@ fn model_frames(major: Int, chapters: [ModelChapter]) -> List<u8> {
 
 test "any run of edits matches the model, byte for byte" (steps: List<Step>, drawn: List<u8>) {
   major = each(3, 4)
-  sound = each(zeros(0), frame(major, "AA0A", [])) + drawn
+  sound = each(zeros(0), frame(major, "AA0A", []), tag(major, [])) + drawn
   var chapters: List<ModelChapter> = [
     ModelChapter { name: :a, start: 1, end: 4, title_size: 3, has_picture: true },
   ]
   var room = model_frames(major, chapters).size
   var file = tag(major, model_frames(major, chapters)) + sound
   for step in steps {
-    if model.parse(file) is none {
+    if model.parse(file) is none and model.starts_with_tag(sound) {
+      expect rewrite(
+        file,
+        (edit outline) => _ = edits.apply(edit outline, step.to_edit()),
+      ) fails :another_tag(_)
+    } else if model.parse(file) is none {
       // The sound starts with a whole frame or a footer, so the tag seems to have been cut short.
       expect rewrite(
         file,

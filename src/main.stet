@@ -7,6 +7,7 @@ import system
 import ./edits { Edit }
 import ./episodes
 import ./ids { Id }
+import ./leading_tags
 import ./links
 import ./listing
 import ./outlines
@@ -58,13 +59,13 @@ fn is_title(text: Str) -> Bool {
 
 // Reads no further than it has to, since the audio may be hundreds of megabytes.
 fn read_tag(path: Path) -> tags.Tag? {
-  var input = io.reader(path)
+  var input = io.reader(path), last_tag_at: Size = 0
   loop {
-    needed = tags.bytes_needed(input.buffered())
+    needed = leading_tags.bytes_needed(input.buffered(), edit last_tag_at)
     if input.buffered().size >= needed or input.fill(needed) < needed { break }
   }
 
-  tags.read(input.buffered())
+  leading_tags.read_first(input.buffered())
 }
 
 fn list(path: Path) {

@@ -261,6 +261,22 @@ test "a second tag that's cut short stops set" with scenarios {
   with_episode(file, () => expect_another_tag("set ep.mp3 a --title Hello", file))
 }
 
+test "the refusal says where the other tag is, and what's wrong with it" with scenarios {
+  file = tag(3, []) + tag(4, []) + tag(3, chap(3, "a", 0, 1))
+  with_episode(file, () => {
+    expect run_command("list ep.mp3") == refused(
+      "another tag follows the first: "
+        + "the one at byte 20 has chapters or a table, which a player may use"
+    )
+
+    write_file("ep.mp3", file[..35])
+    expect run_command("list ep.mp3") == refused(
+      "another tag follows the first: it may hold chapters, but from byte 20 on, "
+        + "the tag is damaged: it needs 38 bytes, but the file has 15"
+    )
+  })
+}
+
 test "a second tag that only mentions chapters is kept" with scenarios {
   rest = concat([tag(4, title(4, "CHAP and CTOC") + zeros(6)), "the audio"])
   expected = """

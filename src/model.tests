@@ -30,9 +30,34 @@ pub data Episode {
   audio: List<u8>,
 }
 
-// Returns none if there's no tag, or if it's damaged or uses something that's left out.
+// Returns none if there's no tag, if it's damaged or uses something that's left out, or if a tag
+// that follows it may hold chapters.
 pub fn parse(file: [u8]) -> Episode? {
-  if file.size < 10 or not file.starts_with("ID3") or file[3] is not 3 | 4 { return none }
+  var episode = try unsorted(file)
+  for raw in replace(edit episode.others, []) {
+    match raw.id {
+      "CHAP" => episode.chapters.push(try element(episode.major, raw, episode.flags))
+      "CTOC" => episode.tables.push(try element(episode.major, raw, episode.flags))
+      else => episode.others.push(raw)
+    }
+  }
+
+  if episode.is_linked() and is_harmless(episode.audio) { episode } else { none }
+}
+
+pub fn starts_with_tag(bytes: [u8]) -> Bool {
+  bytes.starts_with("ID3") and bytes.get(3) is some(3 | 4)
+}
+
+fn is_harmless(rest: [u8]) -> Bool {
+  if not starts_with_tag(rest) { return true }
+  following = unsorted(rest) else return false
+  following.others.all(raw => raw.id is not "CHAP" | "CTOC") and is_harmless(following.audio)
+}
+
+// The tag at the start of `file`, with all of its frames in `others`.
+fn unsorted(file: [u8]) -> Episode? {
+  if file.size < 10 or not starts_with_tag(file) { return none }
   (major, flags) = (Int(file[3]), file[5])
   if flags % (if major == 3 { 32 } else { 16 }) != 0 { return none }
 
@@ -50,16 +75,8 @@ pub fn parse(file: [u8]) -> Episode? {
   }
 
   extended = if (flags & 0x40) != 0 { try extended_header(major, body) } else { body[..0] }
-  var episode = Episode { major, revision: file[4], flags, room, extended, audio }
-  for raw in (try split(major, body[extended.size..])).0 {
-    match raw.id {
-      "CHAP" => episode.chapters.push(try element(major, raw, flags))
-      "CTOC" => episode.tables.push(try element(major, raw, flags))
-      else => episode.others.push(raw)
-    }
-  }
-
-  if episode.is_linked() { episode } else { none }
+  (others, _) = try split(major, body[extended.size..])
+  Episode { major, revision: file[4], flags, room, extended, others, audio }
 }
 
 fn value(digits: [u8], base: Int) -> Int? {
