@@ -404,3 +404,14 @@ test "another tag's chapters are reported whatever is wrong with the first tag" 
   file = first + tag(4, intro(4)) + audio()
   with_episode(file, () => for use in Use.all { expect_another_tag(use.arguments, file) })
 }
+
+// ## Output that can't be printed
+
+test "add exits with 0 if nobody reads its report" with scenarios {
+  with_episode(audio(), () => {
+    process = start_command("add ep.mp3 --start 0 --end 1")
+    process.close_output()
+    expect process.wait_for_exit(1m) == 0
+    expect run_command("list ep.mp3").stdout.starts_with("ID3v2.3 tag with 1 chapter\n")
+  })
+}

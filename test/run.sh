@@ -52,6 +52,11 @@ wait
 expect_exit 0 "$PROGRAM" list episode.mp3
 expect_text out 'with 8 chapters'
 
+# An edit has succeeded even if its report goes to a full disk.
+"$PROGRAM" add episode.mp3 --start 0 --end 1 > /dev/full
+expect_exit 0 "$PROGRAM" list episode.mp3
+expect_text out 'with 9 chapters'
+
 expect_exit 3 "$PROGRAM" list missing
 expect_text err 'no such file or folder'
 
