@@ -18,6 +18,9 @@ import ./timestamps { Timestamp }
 // `io.update` is the only way that a file is written, and it saves nothing if its closure fails.
 claim never uses files except [files.read, io.update]
 
+// If output that's printed any other way is lost, the exit code isn't the one that main returns.
+claim never uses Stdout except [io.write_stdout, list, cli.read, cli.report]
+
 // Lists and edits the podcast chapters in a file's ID3v2.3 or ID3v2.4 tag.
 type Command =
   | list(file: cli.File)                     // show the chapters and the tables of contents
@@ -117,6 +120,9 @@ fn run(command: Command) {
 }
 
 fn main() -> u8 {
+  // An edit that was saved is never reported as a failure, or a script might make it twice.
+  claim if io.update returned _ { result == 0 }
+
   command = cli.read<Command>("chapters") catch e { return cli.report(e) }
   run(command) catch e {
     return match e {
