@@ -4,8 +4,9 @@
 
 - **Should a seek index (ASPI) in a following tag stop an edit that moves the audio?** One in the
   first tag does. A following tag with no chapters counts as harmless, so its index goes stale.
-- **Should an edit that was saved exit with 0 if its report can't be printed?** It exits with 101 or
-  141, so a script that tries `add` again gets the chapter twice.
+- **Does an edit count as saved if the disk fails at the last step, when the new file is in place
+  but its folder can't be synced?** It exits with 3, since a power cut could still undo it. But the
+  edit shows, so a script that tries `add` again without `--id` gets the chapter twice.
 
 ## Rules that must always hold
 
@@ -17,6 +18,7 @@
 5. An edit changes only what I asked for, and the table of contents stays in step with it.
 6. A crash, a full disk or a second edit at the same time never leaves half a file or loses an edit.
 7. If a tag that directly follows the first one has chapters, I'm told so, and my file is left alone.
+8. An edit that was saved exits with 0, whatever becomes of its report.
 
 ## Other rules
 

@@ -27,12 +27,15 @@ The last of those prints:
 A time is `[[HOURS:]MINUTES:]SECONDS[.mmm]`. `add` lists the chapter in the top-level table, which
 it creates if there's no table, or in the one that `--table ID` names. `set` can retitle a table
 too, and `--title ''` takes a title away. The exit code is 1 if the tag or the edit is refused, 2
-for a mistake on the command line, and 3 if a file can't be read or written. If the output can't be
-printed, it may also be 101, or 141 for a closed pipe. An edit has been saved by then.
+for a mistake on the command line, and 3 if a file can't be read or written. An edit that was saved
+exits with 0, and says nothing if its report can't be printed. `list` fails if it can't print, with
+3 or 101, or with 141 for a closed pipe.
 
 An edit puts a new file in the old one's place, so other hard links keep the old contents. It takes
 about three times the file's size in memory, and more if most of the file is tag. `list` reads only
-the tags at the start, and not the audio.
+the tags at the start, and not the audio. If the disk fails just as the new file takes its place,
+the exit code is 3 though the edit may show. A script that tries `add` again should give `--id`, so
+that a second copy is refused.
 
 ## What's left out
 
@@ -87,6 +90,8 @@ These are proved too:
   unless that frame's ID is the marker of another format, such as RIFF. That `list` reads far enough
   to see it is only tested.
 - `list` writes no file. An edit writes only through the library's atomic update.
+- Once that update has succeeded, the program chooses 0 as its exit code, even if the report can't
+  be printed. That the lost report doesn't then override that code is only tested.
 - In this program's own code, no input can put an index out of range or overflow a size or a time.
 
 ## What's checked on every call
@@ -105,6 +110,8 @@ These are proved too:
   time, or a picture whose size takes in exactly the frames after it.
 - The way from the command line to the edit and from its bytes to the disk, that a refused edit
   leaves the file alone, and surviving a crash, a failing disk or two edits at once.
+- That an edit exits with 0, and `list` fails, when output goes to a full disk, a closed pipe or
+  another place that won't take it.
 - The text encodings, reading and showing times and IDs, and what `list` prints.
 - That time and output grow in step with the tag's size, and with the number of tags.
 - The order of chapters and entries, which table is the default, that no table or entry is added

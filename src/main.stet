@@ -93,7 +93,8 @@ fn edit_file(path: Path, wanted: Edit) {
     edited.file
   })
 
-  Console.print(report)
+  // The edit is saved, so it has succeeded even if its report is lost.
+  io.write_stdout("{report}\n") catch _ {}
 }
 
 fn run(command: Command) {
