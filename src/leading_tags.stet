@@ -34,7 +34,6 @@ fn check_following(file: [u8]) {
   while next_tag_at(file, at) is some(next) {
     // All that's left to check is what follows the tag at `at`.
     invariant at <= file.size
-    invariant at == 0 or at + tags.tag_end(file[at..]) <= file.size
     invariant if at > 0 and hides_no_chapters(file[at + tags.tag_end(file[at..])..]) {
       tags.tag_end(file) <= file.size and hides_no_chapters(file[tags.tag_end(file)..])
     }
