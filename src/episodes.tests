@@ -142,7 +142,8 @@ fn model_frames(major: Int, chapters: [ModelChapter]) -> List<u8> {
 
 test "any run of edits matches the model, byte for byte" (steps: List<Step>, drawn: List<u8>) {
   major = each(3, 4)
-  sound = each(zeros(0), frame(major, "AA0A", []), tag(major, [])) + drawn
+  with_chapter = tag(major, chap(major, "b", 0, 1))
+  sound = each(zeros(0), frame(major, "AA0A", []), tag(major, []), with_chapter) + drawn
   var chapters: List<ModelChapter> = [
     ModelChapter { name: :a, start: 1, end: 4, title_size: 3, has_picture: true },
   ]
