@@ -2,11 +2,11 @@
 
 ## Open questions about the spec
 
-- **Should a seek index (ASPI) in a following tag stop an edit that moves the audio?** One in the
-  first tag does. A following tag with no chapters counts as harmless, so its index goes stale.
-- **Does an edit count as saved if the disk fails at the last step, when the new file is in place
-  but its folder can't be synced?** It exits with 3, since a power cut could still undo it. But the
-  edit shows, so a script that tries `add` again without `--id` gets the chapter twice.
+- **Do an untitled line and an untitled chapter have the same title?** `import` says that they do,
+  since `export` prints them alike. So the pass by title pairs them, even if another line starts
+  where that chapter does, and the chapter's picture goes to the untitled line.
+- **Should `import --table` refuse an ID that names no table, if no chapter is added?** It doesn't,
+  since the table is only looked for when there's something to list in it.
 
 ## Rules that must always hold
 
@@ -19,12 +19,18 @@
 6. A crash, a full disk or a second edit at the same time never leaves half a file or loses an edit.
 7. If a tag that directly follows the first one has chapters, I'm told so, and my file is left alone.
 8. An edit that was saved exits with 0, whatever becomes of its report.
+9. After an import, my chapters have exactly the times and titles in my notes. Otherwise it's
+   refused, and nothing has changed.
+10. Importing what `export` printed for the same file, without `--plain`, leaves it byte for byte as
+    it was.
+11. An import never loses a picture, a link or any other unrecognized frame.
 
 ## Other rules
 
 - An edit writes the other frames first, then the tables, then the chapters. One that changes
   nothing leaves the file as it is.
-- A removed chapter takes its nested frames with it, such as a picture or a link.
+- An edit isn't saved until its folder is synced. If that fails, it exits with 3 though it may show.
+- `remove` takes a chapter's nested frames with it, such as a picture or a link.
 - A frame that's flagged "discard if the tag is altered" survives, though ID3v2 says to drop it.
 - A tag keeps its size while its frames fit, even if none is left. Otherwise it grows, with 1,024
   bytes of padding. A tag with a footer has no padding.
@@ -53,6 +59,7 @@
 - A following tag is too damaged to tell if its header, extended header, row of frames, padding or
   footer would be refused in a first tag, or if a frame comes after its end. What its frames hold,
   such as a bad title, doesn't matter.
+- A seek index (ASPI) in a following tag doesn't stop an edit that moves the audio, and goes stale.
 - A refusal for a following tag says "another tag", and `list` prints nothing before it. It's given
   ahead of anything that's wrong with the first tag, unless that's in the first tag's header.
 - A damaged tag is never repaired. Even one bad title stops every command, including the
@@ -69,3 +76,34 @@
   values in one 2.4 title are shown with " / " between them.
 - An ID is shown and typed with %XX for a space, a percent sign or a byte that isn't visible ASCII.
 - In `list`, a row whose ID or table title takes more than 100 bytes isn't lined up with the others.
+
+### Show notes
+
+- Notes are UTF-8, and a line ends at a line feed. A leading byte order mark, blank lines, and
+  spaces, tabs and carriage returns around a line are ignored.
+- A line is START or START-END, perhaps in one pair of round or square brackets, then spaces or tabs
+  and the title, if any. Its times need a colon, though `--end` doesn't. One dash (-, – or —) that
+  stands alone before the title is dropped, even if no title follows.
+- Lines take over chapters in three passes: by start and title, then by title, then by start. In
+  each, every remaining line in turn takes the first remaining chapter that fits, in `list`'s order.
+  Titles are compared as `export` prints them, and an equal one stays as it's stored.
+- A chapter that's taken over changes as by `set`. It counts as changed if its start, end or title
+  did. Other lines are listed as by `add`, with the lowest IDs of ch1, ch2… that the file wasn't
+  using before the import. Other chapters go as by `remove`.
+- An import is one edit. What was in time order, and which table gets the new chapters, are judged
+  before it. Whether a table is empty or too full is judged after it.
+- Chapters that start together keep their stored order, with new ones last, whatever the notes' order.
+- An import gives the first of these refusals that applies:
+  1. The first line that's malformed, isn't UTF-8, has a control character in its title or starts
+     before the previous one. It says "line N", counting blank ones.
+  2. Notes with no chapters, or a last line with no end, for which it mentions `--end`.
+  3. A tag that no command can read.
+  4. The first line that ends before it starts, unless its chapter already has those times. It says
+     "line N" too.
+  5. A chapter that would go but holds an unrecognized frame. It names the first in `list`'s order.
+  6. Whatever else would stop an edit.
+- `export` prints times as M:SS, or H:MM:SS from one hour, with .mmm unless that's zero. It leaves
+  out an end if the next line starts there.
+- In `export`, a title's control characters (U+0000 to U+001F and U+007F to U+009F) become spaces,
+  and spaces around it go. If it then starts with a dash, it gets `- ` before it, with `--plain` too.
+- `export` refuses whatever `list` refuses, and then prints nothing.
