@@ -92,7 +92,7 @@
   using before the import. Other chapters go as by `remove`.
 - An import is one edit. What was in time order, and which table gets the new chapters, are judged
   before it. Whether a table is empty or too full is judged after it.
-- Chapters that start together keep their stored order, with new ones last, whatever the notes' order.
+- Chapters that start together keep their stored order, not the notes' order, and new ones go last.
 - An import gives the first of these refusals that applies:
   1. The first line that's malformed, isn't UTF-8, has a control character in its title or starts
      before the previous one. It says "line N", counting blank ones.

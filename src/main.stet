@@ -12,6 +12,7 @@ import ./links
 import ./listing
 import ./outlines
 import ./refusal { Refusal }
+import ./show_notes
 import ./tags
 import ./timestamps { Timestamp }
 
@@ -19,7 +20,7 @@ import ./timestamps { Timestamp }
 claim never uses files except [files.read, io.update]
 
 // If output that's printed any other way is lost, the exit code isn't the one that main returns.
-claim never uses Stdout except [io.write_stdout, list, cli.read, cli.report]
+claim never uses Stdout except [io.write_stdout, list, export, cli.read, cli.report]
 
 // Lists and edits the podcast chapters in a file's ID3v2.3 or ID3v2.4 tag.
 type Command =
@@ -27,6 +28,7 @@ type Command =
   | add(file: cli.File, AddOptions)          // add a chapter
   | set(file: cli.File, id: Id, SetOptions)  // change a chapter's times, or any title
   | remove(file: cli.File, id: Id)           // remove a chapter, with all that's nested in it
+  | export(file: cli.File, ExportOptions)    // print the chapters as show notes
 
 data AddOptions {
   start: Timestamp,   // when it starts, such as 90, 1:30 or 1:02:03.450
@@ -44,6 +46,10 @@ data SetOptions {
   where start is not none or end is not none or title is not none,
     "set needs --start, --end or --title"
 
+data ExportOptions {
+  plain: Bool,  // leave out ends and fractions of a second, for publishing
+}
+
 type Title = Text where is_title(it), "has to be one line of UTF-8 with no control characters"
 
 Command is cli.Cli
@@ -54,10 +60,11 @@ AddOptions is cli.Cli {
 
 SetOptions is cli.Cli { start as "--start TIME", end as "--end TIME" }
 
+ExportOptions is cli.Cli
+
 // An argument's invalid bytes arrive as escapes, which mustn't end up in the tag.
 fn is_title(text: Str) -> Bool {
-  system.raw_name_bytes(text) == text.bytes
-    and text.char_list().all(char => Int(char) is not 0..=0x1f | 0x7f..=0x9f)
+  system.raw_name_bytes(text) == text.bytes and not show_notes.has_control(text)
 }
 
 // Reads no further than it has to, since the audio may be hundreds of megabytes.
@@ -81,6 +88,19 @@ fn list(path: Path) {
 
   // Broken links are reported after the list, which helps to make sense of them.
   _ = links.trace(outline)
+}
+
+fn export(path: Path, is_plain: Bool) {
+  // Exporting never changes a file.
+  claim never uses files except [files.read]
+
+  // Nothing is printed for a tag with broken links, which `list` would show and then refuse.
+  claim before io.with_stdout(_) { links.trace returned _ }
+
+  tag = read_tag(path) else return
+  outline = outlines.read(tag.header.version, tag.frames)
+  _ = links.trace(outline)
+  io.with_stdout(print => print(show_notes.format(outline.chapters, is_plain)))
 }
 
 // The new file takes the old one's place in one step, and other edits of it wait their turn.
@@ -117,6 +137,7 @@ fn run(command: Command) {
       edit_file(file.path(), :set(id, changes))
     }
     :remove(file, id) => edit_file(file.path(), :remove(id))
+    :export(file, options) => export(file.path(), options.plain)
   }
 }
 

@@ -180,6 +180,7 @@ table Use | arguments: Str {
   set     | "set ep.mp3 ch1 --title Hello"
   remove  | "remove ep.mp3 ch2"
   list    | "list ep.mp3"
+  export  | "export ep.mp3"
 }
 
 // What the model says that `file` should hold after the command, or none if it should be refused.
@@ -188,7 +189,7 @@ fn Use.expected(self, file: [u8]) -> List<u8>? {
     :add => :add(edits.NewChapter { start: 30_000, end: 40_000, id: Id.read("ad") })
     :set => :set(try Id.read("ch1"), edits.Changes { title: "Hello" })
     :remove => :remove(try Id.read("ch2"))
-    :list => return if file.starts_with("ID3") and model.parse(file) is none {
+    :list | :export => return if file.starts_with("ID3") and model.parse(file) is none {
       none
     } else {
       copy file
@@ -403,6 +404,30 @@ test "another tag's chapters are reported whatever is wrong with the first tag" 
   first = each(tag(3, ctoc(3, "toc", "gone")), tag(3, zeros(1) + intro(3)), tag(3, [], flags: 0x80))
   file = first + tag(4, intro(4)) + audio()
   with_episode(file, () => for use in Use.all { expect_another_tag(use.arguments, file) })
+}
+
+// ## Show notes
+
+test "export prints the chapters by time, with their ends or without" with scenarios {
+  with_episode(episode(each(3, 4)), () => {
+    expect run_command("export ep.mp3")
+      == CommandResult { stdout: "0:00 Intro\n1:01.500-1:00:00 Guest\n" }
+    expect run_command("export ep.mp3 --plain")
+      == CommandResult { stdout: "0:00 Intro\n1:01 Guest\n" }
+  })
+}
+
+test "export prints nothing if there are no chapters" with scenarios {
+  with_episode(each(audio(), tag(3, picture(3))), () => {
+    expect run_command("export ep.mp3") == CommandResult {}
+  })
+}
+
+test "export refuses a broken link before it prints anything" with scenarios {
+  with_episode(tag(3, ctoc(3, "toc", "a gone") + chap(3, "a", 0, 1)), () => {
+    expect run_command("export ep.mp3")
+      == refused("the tag is damaged: table toc lists gone, which isn't in the tag")
+  })
 }
 
 // ## Output that can't be printed

@@ -9,6 +9,15 @@ pub Timestamp is Shown {
   }
 }
 
+// As show notes write it: M:SS, or H:MM:SS from one hour, with .mmm unless that's zero.
+pub fn Timestamp.short_text(self) -> Text {
+  (seconds, fraction) = (Int(@ms) / 1000, Int(@ms) % 1000)
+  (hours, minutes) = (seconds / 3600, seconds / 60 % 60)
+  first = if hours > 0 { "{hours}:{minutes.zero_pad(2)}" } else { "{minutes}" }
+  clock = "{first}:{(seconds % 60).zero_pad(2)}"
+  if fraction == 0 { clock } else { "{clock}.{fraction.zero_pad(3)}" }
+}
+
 pub Timestamp is FromText {
   misfit = "has to be a time such as 90, 1:30 or 1:02:03.450, up to 1193:02:47.295"
 
@@ -34,6 +43,8 @@ fn fraction_in_ms(digits: Str) -> u16? {
 }
 
 expect Timestamp { ms: 3_723_045 }.text() == "01:02:03.045"
+expect Timestamp { ms: 3_599_050 }.short_text() == "59:59.050"
+expect Timestamp { ms: 3_600_000 }.short_text() == "1:00:00"
 expect Timestamp.read("90")?.ms == 90_000
 expect Timestamp.read("90:01.5")?.ms == 5_401_500
 expect Timestamp.read("1193:02:47.295")?.ms == 0xffff_ffff
@@ -46,4 +57,5 @@ test "what isn't a time is refused" {
 
 test "a time can be typed as it's shown" (time: Timestamp) {
   expect Timestamp.read(time.text()) == time
+  expect Timestamp.read(time.short_text()) == time
 }
