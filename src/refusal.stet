@@ -5,6 +5,7 @@ pub type Refusal =
   | unsafe(Text)       // The tag can be read, but rewriting it would break something.
   | another_tag(Text)  // A tag that follows the first one has chapters, or might.
   | bad_edit(Text)     // The edit makes no sense for this tag.
+  | bad_notes(Text)    // The show notes can't be imported as they are.
 
 pub fn Refusal.message(self) -> Text {
   match self {
@@ -12,6 +13,6 @@ pub fn Refusal.message(self) -> Text {
     :unsupported(why) => "not supported: {why}"
     :unsafe(why) => "can't be rewritten safely: {why}"
     :another_tag(why) => "another tag follows the first: {why}"
-    :bad_edit(why) => why
+    :bad_edit(why) | :bad_notes(why) => why
   }
 }

@@ -1,8 +1,17 @@
 // Chapters as show notes, which have a line such as "1:30 Interview" for each.
 import ./elements { Chapter }
+import ./refusal { Refusal }
 import ./timestamps { Timestamp }
 
 const dashes: List<Text> = ["-", "–", "—"]
+const gap = ascii_set(" \t")
+const margin = ascii_set(" \t\r")
+
+// The chapter that a line asks for. `number` counts blank lines too.
+pub data Line { number: Size, start: u32, end: u32, title: Text }
+
+// A line as it was written, which may leave out its end.
+data WrittenLine { number: Size, start: u32, end: u32?, title: Text }
 
 fn is_control(char: Char) -> Bool { Int(char) is 0..=0x1f | 0x7f..=0x9f }
 
@@ -36,4 +45,81 @@ pub fn format(chapters: [Chapter], is_plain: Bool) -> Text {
   }
 
   notes
+}
+
+// Reads the notes for `import`. `last_end` takes the place of the last line's own end.
+pub fn parse(notes: [u8], last_end: u32?) -> List<Line> {
+  // Empty notes, as from a command that failed, never come to mean "remove every chapter".
+  claim if succeeds { not result.is_empty() }
+
+  var written = List<WrittenLine>()
+  for at, raw in (notes.strip_prefix("\u{feff}") else notes).split('\n').list() {
+    trimmed = raw.trim_chars(margin)
+    if trimmed.is_empty() { continue }
+
+    line = parse_line(at + 1, trimmed)
+    if written.last() is some(previous) and line.start < previous.start {
+      fail bad_line(line.number, "starts before the previous one")
+    }
+
+    written.push(line)
+  }
+
+  if written.is_empty() { fail Refusal.bad_notes("the notes have no chapters") }
+
+  var lines = List<Line>()
+  for at, line in written {
+    given = if written.get(at + 1) is some(next) {
+      line.end else next.start
+    } else {
+      last_end else line.end
+    }
+
+    end = given
+      else fail bad_line(line.number, "is the last and has no end, so give it one or use --end")
+    lines.push(Line { number: line.number, start: line.start, end, title: line.title })
+  }
+
+  lines
+}
+
+pub fn bad_line(number: Size, problem: Str) -> Refusal {
+  :bad_notes("line {number} of the notes {problem}")
+}
+
+fn parse_line(number: Size, bytes: [u8]) -> WrittenLine {
+  text = bytes.utf8() else fail bad_line(number, "isn't UTF-8")
+  (times, rest) = cut_word(text)
+  (start, end) = parse_times(times) else fail bad_line(
+    number,
+    "has to begin with a time such as 1:30 or 1:30-2:00, and then a space before any title",
+  )
+
+  (first_word, after) = cut_word(rest)
+  title = if dashes.any(dash => dash == first_word) { after } else { rest }
+  if has_control(title) {
+    fail bad_line(number, "has a control character in its title")
+  }
+
+  WrittenLine { number, start, end, title }
+}
+
+// Returns what comes before the first run of spaces and tabs, and what comes after it.
+fn cut_word(text: Str) -> (Str, Str) {
+  end = text.bytes.find_in(gap) else text.size
+  (text[..end], text[end..].trim_chars(gap))
+}
+
+// Reads START or START-END, which may be in brackets.
+fn parse_times(word: Str) -> (u32, u32?)? {
+  bare = word.strip_prefix("(")?.strip_suffix(")")
+    else word.strip_prefix("[")?.strip_suffix("]")
+    else word
+  (start, end) = bare.cut('-')
+  (try parse_time(start), if end is some(text) { some(try parse_time(text)) } else { none })
+}
+
+// Without the colon, a line of prose such as "10 things we learned" would pass for a chapter.
+fn parse_time(text: Str) -> u32? {
+  if text.has(':') { Timestamp.read(text)?.ms } else { none }
 }

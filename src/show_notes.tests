@@ -2,9 +2,11 @@ import ./frames
 import ./outlines
 import ./samples { chap, title }
 
-fn exported(stored: [u8], is_plain: Bool = false) -> Text {
-  format(outlines.read(:v2_4, frames.read(:v2_4, stored, "the tag").frames).chapters, is_plain)
+fn chapters_in(stored: [u8]) -> List<Chapter> {
+  outlines.read(:v2_4, frames.read(:v2_4, stored, "the tag").frames).chapters
 }
+
+fn exported(stored: [u8], is_plain: Bool = false) -> Text { format(chapters_in(stored), is_plain) }
 
 test "an end is printed unless the next line starts there" {
   stored = concat([
@@ -33,4 +35,135 @@ test "a title is printed on one line, with a dash before its own" {
     ("a - b", " a - b"),
   )
   expect exported(chap(4, "a", 0, 1000, title(4, stored))) == "0:00-0:01{printed}\n"
+}
+
+fn parsed(notes: [u8], last_end: u32? = none) -> List<(Int, Int, Text)> {
+  parse(notes, last_end).map(line => (Int(line.start), Int(line.end), line.title))
+}
+
+fn refusal_of(notes: [u8], last_end: u32? = none) -> Text {
+  _ = parse(notes, last_end) catch e { return e.message() }
+  "accepted"
+}
+
+test "a line without an end lasts until the next, and the last end can be replaced" {
+  notes = "0:00 A\n(0:01-0:00.5) B\n[0:01]\n1:00:00-61:00 C"
+  first: List<(Int, Int, Text)> = [(0, 1000, "A"), (1000, 500, "B"), (1000, 3_600_000, "")]
+  expect parsed(notes) == first + [(3_600_000, 3_660_000, "C")]
+  expect parsed(notes, last_end: 7) == first + [(3_600_000, 7, "C")]
+}
+
+test "what's around the lines is ignored, but blank ones are counted" {
+  expect parse("\u{feff}\r\n \t\r0:01 \t A  b\r \r\n \t\r\n\n0:02\r\n\n", 3000) == [
+    Line { number: 2, start: 1000, end: 2000, title: "A  b" },
+    Line { number: 5, start: 2000, end: 3000, title: "" },
+  ]
+}
+
+test "one dash is dropped, if it stands alone before the title" {
+  dash = each("-", "–", "—")
+  (written, read) = each(
+    ("_ A", "A"),
+    ("_\t A _ B", "A _ B"),
+    ("_ _ A", "_ A"),
+    ("_ _", "_"),
+    ("_", ""),
+    ("_A", "_A"),
+    ("__ A", "__ A"),
+    ("_ 0:05 A", "0:05 A"),
+  )
+  expect parsed("0:00 {written.replace("_", dash)}", 1) == [(0, 1, read.replace("_", dash))]
+}
+
+test "a malformed line is refused" {
+  line = each(
+    "10 things",
+    "Intro 0:00",
+    "0:00Intro",
+    "0:00: Intro",
+    "(0:00)Intro",
+    "0:00- Intro",
+    "-0:00",
+    "0:00-10",
+    "10-0:20",
+    "0:00-0:01-0:02",
+    "0:00–0:01",
+    "0:60",
+    "0:00.1234",
+    "1193:02:47.296",
+    "(0:00]",
+    "[0:00",
+    "0:00)",
+    "([0:00])",
+    "( 0:00 )",
+    "(0:00)-(0:01)",
+    "()",
+    "\u{feff}0:00",
+    "0:00\rIntro",
+    "0:00\u{a0}Intro",
+    "\u{c}",
+  )
+  expect refusal_of("0:00\n\n{line}\n", 1).starts_with("line 3 of the notes has to begin with")
+}
+
+test "the first bad line is the one that's refused, whatever is wrong with it" {
+  faults: List<(List<u8>, Text)> = [
+    (concat(["0:10 Zo", [0xeb]]), "isn't UTF-8"),
+    (concat(["0:10 a\tb"]), "has a control character in its title"),
+    (concat(["0:10 - \u{85}"]), "has a control character in its title"),
+    (concat(["0:09.999"]), "starts before the previous one"),
+  ]
+  (first, problem) = each(faults)
+  expect refusal_of(concat(["0:10\n", first, "\n", each(faults).0, "\nprose"]))
+    == "line 2 of the notes {problem}"
+}
+
+test "notes need a chapter, and an end for the last" {
+  expect refusal_of(each("", "\u{feff}", " \r\n\t\n"), 1) == "the notes have no chapters"
+  expect refusal_of("0:00-0:01\n0:01 A\n\n")
+    == "line 2 of the notes is the last and has no end, so give it one or use --end"
+}
+
+type Piece =
+  | space
+  | tab
+  | newline
+  | hyphen
+  | en_dash
+  | em_dash
+  | time
+  | bracket
+  | mark
+  | other(Char)
+
+fn Piece.text(self) -> Text {
+  match self {
+    :space => " "
+    :tab => "\t"
+    :newline => "\r\n"
+    :hyphen => "-"
+    :en_dash => "–"
+    :em_dash => "—"
+    :time => "0:01"
+    :bracket => ")"
+    :mark => "\u{feff}"
+    :other(char) => "{char}"
+  }
+}
+
+test "whatever is printed reads back with the same times and titles" (
+  drawn: List<(u32, u32, List<Piece>)>,
+) {
+  // With few different times, lines often meet or tie.
+  spread = each(3, 1 << 32)
+  stored = drawn.flat_map(((start, end, pieces)) => {
+    text = pieces.map(piece => piece.text()).join("")
+    chap(4, "c", Int(start) % spread, Int(end) % spread, title(4, text))
+  }) + chap(4, "c", 1, 1)
+
+  expected = chapters_in(stored).sorted_by(chapter => chapter.start).map(chapter => {
+    (Int(chapter.start), Int(chapter.end), tidied(chapter.subframes.title))
+  })
+
+  expect parsed(exported(stored)) == expected
 }
