@@ -1,0 +1,54 @@
+// Which of a tag's chapters each line of the notes takes over.
+import ./elements { Chapter }
+import ./show_notes { Line }
+
+// The passes in their order, and what each compares.
+table Pass | by_start: Bool | by_title: Bool {
+  first    | true           | true
+  second   | false          | true
+  third    | true           | false
+}
+
+// A line and a chapter fit if their keys are equal.
+data Key { start: u32?, title: Text? }
+
+fn Pass.key(self, start: u32, title: Str) -> Key {
+  Key {
+    start: if @by_start { start } else { none },
+    title: if @by_title { copy title } else { none },
+  }
+}
+
+// For each line, the position of the chapter that it takes over, if any.
+pub fn pair(lines: [Line], chapters: [Chapter]) -> List<Size?> {
+  claim result.size == lines.size
+  claim every chosen in result {
+    if chosen is some(position) { position < chapters.size }
+  }
+
+  titles = chapters.map(chapter => show_notes.tidied(chapter.subframes.title))
+  listed = List
+    .filled_by(chapters.size, position => Size(position))
+    .sorted_by(position => chapters[position].start)
+  var chosen = List.filled<Size?>(lines.size, none)
+  var is_taken = List.filled(chapters.size, false)
+  for pass in Pass.all {
+    // Each key's chapters are stacked with the first in `list`'s order on top.
+    var remaining = Map<Key, List<Size>>()
+    for position in reverse listed {
+      if is_taken[position] { continue }
+      remaining.get_or_insert(pass.key(chapters[position].start, titles[position]), [])
+        .push(position)
+    }
+
+    for at, line in lines {
+      if chosen[at] is not none { continue }
+      edit fitting = remaining.get(pass.key(line.start, line.title)) else continue
+      position = fitting.pop() else continue
+      chosen[at] = position
+      is_taken[position] = true
+    }
+  }
+
+  chosen
+}
