@@ -52,10 +52,12 @@ spec fn is_kept(wanted: Edit, was: Table, now: Table, after: Outline) -> Bool {
 }
 
 // A table may only go once all that it listed has gone, and never with an unrecognized frame.
+spec fn has_nothing_left(was: Table, after: Outline) -> Bool {
+  was.subframes.unrecognized().is_empty() and every entry in was.entries { not after.has_id(entry) }
+}
+
 spec fn may_go(wanted: Edit, was: Table, after: Outline) -> Bool {
-  wanted is :remove(_)
-    and was.subframes.unrecognized().is_empty()
-    and every entry in was.entries { not after.has_id(entry) }
+  wanted is :remove(_) and has_nothing_left(was, after)
 }
 
 spec fn are_tables_kept(wanted: Edit, before: [Table], after: Outline) -> Bool {

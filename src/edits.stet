@@ -116,8 +116,7 @@ fn add(edit outline: Outline, new: NewChapter) -> Id {
   claim if succeeds and (old outline).is_valid() { outline.is_valid() }
 
   check_times(new.start, new.end)
-  var taken =
-    Set.of(outline.chapters.map(chapter => chapter.id) + outline.tables.map(toc => toc.id))
+  var taken = ids_in(outline)
   id = new.id else ids.unused("ch", outline.chapters.size + 1, taken)
   if id.bytes.is_empty() { fail Refusal.bad_edit("an ID can't be empty") }
   if taken.has(id) { fail Refusal.bad_edit("the ID {id} is already in use") }
@@ -126,16 +125,23 @@ fn add(edit outline: Outline, new: NewChapter) -> Id {
   var nested = Subframes()
   nested.set_title(outline.version, new.title)
   outline.chapters.push(Chapter { id, start: new.start, end: new.end, subframes: nested })
+  list_added(edit outline, [id], new.toc, taken)
+  id
+}
 
-  if outline.tables.is_empty() and new.toc is none {
+fn ids_in(outline: Outline) -> Set<Id> {
+  Set.of(outline.chapters.map(chapter => chapter.id) + outline.tables.map(toc => toc.id))
+}
+
+// Lists chapters that were just added. If that takes a new table, its ID is none of those `taken`.
+fn list_added(edit outline: Outline, added: [Id], named: Id?, taken: Set<Id>) {
+  if outline.tables.is_empty() and named is none {
     // The first table lists the older chapters too, or players that follow it would hide them.
     entries = outline.chapters.sorted_by(chapter => chapter.start).map(chapter => chapter.id)
     outline.tables.push(Table { id: ids.unused("toc", 1, taken), entries, subframes: Subframes() })
   } else {
-    outline.tables[choose_table(outline.tables, new.toc)].entries.push(id)
+    outline.tables[choose_table(outline.tables, named)].entries.extend(added)
   }
-
-  id
 }
 
 // Returns the position of the named table, or else of the only one or the only top-level one.
@@ -192,8 +198,6 @@ fn set_chapter(edit chapter: Chapter, version: Version, changes: Changes) {
   if changes.title is some(title) { chapter.subframes.set_title(version, title) }
 }
 
-// The addendum allows no empty table, so one that loses its last entry goes too. But it stays if it
-// holds frames that we don't know, since those have to survive.
 fn remove(edit outline: Outline, id: Id) {
   proved require links.has_unique_ids(outline)
   claim if succeeds { are_tables_kept(:remove(id), old outline.tables, outline) }
@@ -206,23 +210,48 @@ fn remove(edit outline: Outline, id: Id) {
   position = outline.chapters.find_where(chapter => chapter.id == id)
     else fail Refusal.bad_edit("there's no chapter {id}")
   _ = outline.chapters.remove(position)
+  unlist_removed(edit outline, [id])
+}
+
+// Takes chapters that were just removed out of the tables. The addendum allows no empty table, so
+// one that loses its last entry goes too. But it stays if it holds frames that we don't know, since
+// those have to survive.
+fn unlist_removed(edit outline: Outline, removed: [Id]) {
+  proved require links.has_unique_table_ids(outline)
+  proved require every id in removed { not outline.has_id(id) }
+  claim outline == Outline { ..old outline, tables: outline.tables }
+  claim are_pruned(old outline.tables, outline)
+  claim if (old outline).is_valid() { outline.is_valid() }
 
   spec before = outline.tables
-  emptied = unlist(edit outline, id)
+  emptied = unlist(edit outline, removed)
   spec unlisted = outline.tables
   outline.tables.retain(toc => not emptied.has(toc.id))
   prove every gone in emptied { not outline.has_id(gone) }
   prove every at, was in before {
     if emptied.has(was.id) {
-      may_go(:remove(id), was, outline)
+      has_nothing_left(was, outline)
     } else {
-      outline.tables.has(unlisted[at]) and is_kept(:remove(id), was, unlisted[at], outline)
+      outline.tables.has(unlisted[at]) and is_pruned(was, unlisted[at], outline)
     }
   }
 }
 
-// Only entries for `id` and the `emptied` tables are gone, and those tables have nothing to keep.
-spec fn is_unlisted(before: [Table], after: [Table], id: Id, emptied: Set<Id>) -> Bool {
+// The table has lost nothing but entries for what isn't in `after`.
+spec fn is_pruned(was: Table, now: Table, after: Outline) -> Bool {
+  now == Table { ..was, entries: now.entries }
+    and every entry in was.entries { now.entries.has(entry) or not after.has_id(entry) }
+}
+
+spec fn are_pruned(before: [Table], after: Outline) -> Bool {
+  every was in before {
+    has_nothing_left(was, after) or any now in after.tables { is_pruned(was, now, after) }
+  }
+}
+
+// Only entries for what was `removed` or `emptied` are gone, and emptied tables have nothing to
+// keep.
+spec fn is_unlisted(before: [Table], after: [Table], removed: [Id], emptied: Set<Id>) -> Bool {
   after.size == before.size
     and (every gone in emptied {
       any was in before { was.id == gone }
@@ -231,7 +260,7 @@ spec fn is_unlisted(before: [Table], after: [Table], id: Id, emptied: Set<Id>) -
       now = after[at]
       now == Table { ..was, entries: now.entries }
         and (every entry in was.entries {
-          now.entries.has(entry) or entry == id or emptied.has(entry)
+          now.entries.has(entry) or removed.has(entry) or emptied.has(entry)
         })
         and if emptied.has(was.id) {
           now.entries.is_empty() and was.subframes.unrecognized().is_empty()
@@ -239,18 +268,18 @@ spec fn is_unlisted(before: [Table], after: [Table], id: Id, emptied: Set<Id>) -
     }
 }
 
-// Takes `id` out of every table, and then each table that this empties. Returns those tables' IDs.
-fn unlist(edit outline: Outline, id: Id) -> Set<Id> {
-  proved require links.has_unique_ids(outline)
-  claim is_unlisted(old outline.tables, outline.tables, id, result)
+// Takes `removed` out of every table, and then each table that this empties. Returns those tables.
+fn unlist(edit outline: Outline, removed: [Id]) -> Set<Id> {
+  proved require links.has_unique_table_ids(outline)
+  claim is_unlisted(old outline.tables, outline.tables, removed, result)
 
   listed_by = links.parents(outline)
-  var emptied = Set<Id>(), to_unlist: List<Id> = [id]
+  var emptied = Set<Id>(), to_unlist = copy removed
   while to_unlist.pop() is some(gone) {
     for index in listed_by.get(gone) else continue {
-      invariant is_unlisted(old outline.tables, outline.tables, id, emptied)
-      invariant every next in to_unlist { next == id or emptied.has(next) }
-      invariant gone == id or emptied.has(gone)
+      invariant is_unlisted(old outline.tables, outline.tables, removed, emptied)
+      invariant every next in to_unlist { removed.has(next) or emptied.has(next) }
+      invariant removed.has(gone) or emptied.has(gone)
 
       edit toc = outline.tables[index]
       toc.entries.retain(entry => entry != gone)

@@ -13,17 +13,20 @@ pub fn Starts.of(self, id: Id) -> Int {
   @by_id.get(id) else panic("the ID comes from the outline that was traced")
 }
 
-pub spec fn has_unique_ids(outline: Outline) -> Bool {
+pub spec fn has_unique_table_ids(outline: Outline) -> Bool {
   Outline { chapters, tables, .. } = outline
-  (every j in 0..chapters.size {
-    every i in 0..j { chapters[i].id != chapters[j].id }
+  (every j in 0..tables.size {
+    every i in 0..j { tables[i].id != tables[j].id }
   })
-    and (every j in 0..tables.size {
-      every i in 0..j { tables[i].id != tables[j].id }
-    })
     and every toc in tables {
       every chapter in chapters { chapter.id != toc.id }
     }
+}
+
+pub spec fn has_unique_ids(outline: Outline) -> Bool {
+  has_unique_table_ids(outline) and every j in 0..outline.chapters.size {
+    every i in 0..j { outline.chapters[i].id != outline.chapters[j].id }
+  }
 }
 
 // Follows every entry. Fails if an ID is used twice, an entry names nothing, or tables form a loop.
