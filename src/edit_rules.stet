@@ -5,6 +5,7 @@ spec fn is_named(wanted: Edit, id: Id) -> Bool {
   match wanted {
     :add(_) => false
     :set(named, _) | :remove(named) => named == id
+    :import(_) => true
   }
 }
 
@@ -30,6 +31,36 @@ spec fn is_changed(changes: Changes, was: Chapter, now: Chapter) -> Bool {
     and is_retitled(was.subframes, now.subframes, changes.title)
 }
 
+// The chapter has the line's times and title. It's either new, or an old one that was changed as by
+// `set`, and whose title stays as it was stored if `export` would print it as the line has it.
+spec fn is_from_line(line: Line, before: [Chapter], now: Chapter) -> Bool {
+  (is_as_asked(NewChapter { start: line.start, end: line.end, title: line.title }, now)
+      and every was in before { was.id != now.id })
+    or any was in before {
+      title = if show_notes.tidied(was.subframes.title) == line.title {
+        none
+      } else {
+        some(line.title)
+      }
+
+      is_changed(Changes { start: line.start, end: line.end, title }, was, now)
+    }
+}
+
+// There's one chapter for each line, in the lines' order, and no other.
+spec fn are_from_lines(lines: [Line], before: [Chapter], made: [Chapter]) -> Bool {
+  made.size == lines.size and every at, line in lines { is_from_line(line, before, made[at]) }
+}
+
+// Every picture, link and other unrecognized frame is still in its chapter.
+spec fn loses_no_frame(before: [Chapter], after: [Chapter]) -> Bool {
+  every was in before {
+    was.subframes.unrecognized().is_empty() or any now in after {
+      now.id == was.id and now.subframes.unrecognized() == was.subframes.unrecognized()
+    }
+  }
+}
+
 // The edit was made, and no other chapter was lost, changed or added.
 spec fn are_chapters_edited(wanted: Edit, before: [Chapter], after: [Chapter]) -> Bool {
   (every was in before { is_named(wanted, was.id) or after.has(was) }) and match wanted {
@@ -40,6 +71,9 @@ spec fn are_chapters_edited(wanted: Edit, before: [Chapter], after: [Chapter]) -
       was.id != id or any now in after { is_changed(changes, was, now) }
     }
     :remove(id) => after.size == before.size - 1 and every now in after { now.id != id }
+    :import(notes) => loses_no_frame(before, after) and any made: List<Chapter> {
+      is_permutation(after, made) and are_from_lines(notes.lines, before, made)
+    }
   }
 }
 
@@ -57,7 +91,7 @@ spec fn has_nothing_left(was: Table, after: Outline) -> Bool {
 }
 
 spec fn may_go(wanted: Edit, was: Table, after: Outline) -> Bool {
-  wanted is :remove(_) and has_nothing_left(was, after)
+  wanted is :remove(_) | :import(_) and has_nothing_left(was, after)
 }
 
 spec fn are_tables_kept(wanted: Edit, before: [Table], after: Outline) -> Bool {
@@ -68,11 +102,19 @@ spec fn are_tables_kept(wanted: Edit, before: [Table], after: Outline) -> Bool {
 
 // A new chapter is listed in a table, which is the named one if there is one.
 spec fn is_listed(wanted: Edit, before: [Chapter], after: Outline) -> Bool {
-  :add(new) = wanted else return true
-  every now in after.chapters {
-    before.has(now)
-      or any toc in after.tables { toc.id == (new.toc else toc.id) and toc.entries.has(now.id) }
+  match wanted {
+    :add(new) => every now in after.chapters {
+      before.has(now) or lists(after.tables, new.toc, now.id)
+    }
+    :import(notes) => every now in after.chapters {
+      (any was in before { was.id == now.id }) or lists(after.tables, notes.toc, now.id)
+    }
+    :set(_, _) | :remove(_) => true
   }
+}
+
+spec fn lists(tables: [Table], named: Id?, id: Id) -> Bool {
+  any toc in tables { toc.id == (named else toc.id) and toc.entries.has(id) }
 }
 
 pub spec fn is_made(wanted: Edit, before: Outline, after: Outline) -> Bool {

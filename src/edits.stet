@@ -1,16 +1,18 @@
 // The edits that a producer can ask for, and what each does to an outline.
-part edit_rules
+part edit_import, edit_rules
 
 import ./elements { Chapter, Table, no_offset }
 import ./ids { Id }
 import ./links { Starts }
+import ./matching
 import ./outlines { Outline }
 import ./refusal { Refusal }
+import ./show_notes { Line }
 import ./sizes { Version }
 import ./subframes { Subframes }
 import ./timestamps { Timestamp }
 
-pub type Edit = add(NewChapter) | set(Id, Changes) | remove(Id)
+pub type Edit = add(NewChapter) | set(Id, Changes) | remove(Id) | import(Notes)
 
 // `toc` is the table to list it in.
 pub data NewChapter { start: u32, end: u32, title: Text = "", id: Id? = none, toc: Id? = none }
@@ -18,11 +20,14 @@ pub data NewChapter { start: u32, end: u32, title: Text = "", id: Id? = none, to
 // What's none stays as it is. An empty title takes the title away.
 pub data Changes { start: u32? = none, end: u32? = none, title: Text? = none }
 
+// `toc` is the table to list new chapters in.
+pub data Notes { lines: List<Line>, toc: Id? = none }
+
 // Makes the edit, and returns a line that says what was done. Many players show chapters in the
 // order that they're stored, so whatever was in time order is kept so. An order that somebody
 // chose is left alone.
 pub fn apply(edit outline: Outline, wanted: Edit) -> Text {
-  // No chapter is lost or changed, apart from the one that was named.
+  // No chapter is lost or changed, apart from the one that was named. An import names them all.
   claim if succeeds {
     every chapter in old outline.chapters {
       is_named(wanted, chapter.id) or outline.chapters.has(chapter)
@@ -62,6 +67,7 @@ pub fn apply(edit outline: Outline, wanted: Edit) -> Text {
       remove(edit outline, id)
       "removed chapter {id}"
     }
+    :import(notes) => import_notes(edit outline, notes)
   }
 
   starts = links.trace(outline) catch _ { panic("an edit never breaks a link") }
@@ -122,11 +128,15 @@ fn add(edit outline: Outline, new: NewChapter) -> Id {
   if taken.has(id) { fail Refusal.bad_edit("the ID {id} is already in use") }
   taken.add(id)
 
-  var nested = Subframes()
-  nested.set_title(outline.version, new.title)
-  outline.chapters.push(Chapter { id, start: new.start, end: new.end, subframes: nested })
+  outline.chapters.push(new_chapter(outline.version, id, new.start, new.end, new.title))
   list_added(edit outline, [id], new.toc, taken)
   id
+}
+
+fn new_chapter(version: Version, id: Id, start: u32, end: u32, title: Str) -> Chapter {
+  var nested = Subframes()
+  nested.set_title(version, title)
+  Chapter { id, start, end, subframes: nested }
 }
 
 fn ids_in(outline: Outline) -> Set<Id> {

@@ -148,3 +148,91 @@ test "an emptied table stays if it holds an unrecognized frame" {
   expect edited(ctoc(4, "toc", "a", picture(4)) + chap(4, "a", 0, 1), :remove(id("a")))
     == ctoc(4, "toc", "", picture(4))
 }
+
+// ## Imports
+
+// Makes an import into the frames of a 2.4 tag, and returns its report and the frames it leaves.
+fn imported(stored: [u8], notes: Str, toc: Id? = none) -> (Text, List<u8>) {
+  var outline = outlines.read(:v2_4, frames.read(:v2_4, stored, "the tag").frames)
+  report = apply(edit outline, :import(Notes { lines: show_notes.parse(notes, none), toc }))
+  (report, outline.to_frames().flat_map(frame => frame.bytes))
+}
+
+test "a chapter that's taken over keeps all but what its line changes" {
+  titles = frame(4, "TIT2", concat([[0], " Two\nlines"])) + title(4, "Second")
+  tables = ctoc(4, "toc", "a part") + ctoc(4, "part", "b", flags: 1)
+  stored = tables
+    + chap(4, "a", 0, 1000, picture(4) + titles, offsets: (100, 200))
+    + chap(4, "b", 2000, 3000, title(4, "Old") + picture(4), offsets: (200, 300))
+  expect imported(stored, "0:00 Two lines\n0:02-0:03 New")
+    == (
+      "0 added, 2 changed, 0 removed",
+      tables
+        + chap(4, "a", 0, 2000, picture(4) + titles, offsets: (100, 0xffff_ffff))
+        + chap(4, "b", 2000, 3000, title(4, "New") + picture(4), offsets: (200, 300)),
+    )
+}
+
+test "new chapters and the first table take the lowest IDs that the file wasn't using" {
+  stored = chap(4, "ch2", 8000, 9000, title(4, "Gone"))
+    + chap(4, "toc1", 7000, 9000, title(4, "Gone"))
+    + chap(4, "ch4", 1000, 2000)
+  expect imported(stored, "0:00\n0:01\n0:02\n0:03-0:04")
+    == (
+      "3 added, 0 changed, 2 removed",
+      concat([
+        ctoc(4, "toc2", "ch1 ch4 ch3 ch5"),
+        chap(4, "ch4", 1000, 2000),
+        chap(4, "ch1", 0, 1000),
+        chap(4, "ch3", 2000, 3000),
+        chap(4, "ch5", 3000, 4000),
+      ]),
+    )
+}
+
+test "a table is only needed, or made, for a new chapter" {
+  tables = ctoc(4, "one", "a") + ctoc(4, "two", "a")
+  (before, after) = (chap(4, "a", 0, 1000), chap(4, "a", 0, 2000))
+  expect imported(before, "0:00-0:02").1 == after
+  expect imported(tables + before, "0:00-0:02", each(none, some(id("other")))).1 == tables + after
+  expect imported(tables + before, "0:00\n0:02-0:03") fails :bad_edit(
+    "there's no single top-level table, so choose one with --table"
+  )
+  expect imported(before, "0:00\n0:02-0:03", id("other")) fails :bad_edit("there's no table other")
+}
+
+test "a table only goes if it's empty in the end" {
+  parts = ctoc(4, "one", "a", title(4, "One"), flags: 1) + ctoc(4, "two", "b", flags: 1)
+  expect imported(ctoc(4, "toc", "one two") + parts + two_chapters(), "0:05-0:06 New", id("one"))
+    == (
+      "1 added, 0 changed, 2 removed",
+      ctoc(4, "toc", "one")
+        + ctoc(4, "one", "ch1", title(4, "One"), flags: 1)
+        + chap(4, "ch1", 5000, 6000, title(4, "New")),
+    )
+}
+
+test "a table is only too full if it is in the end" {
+  names = List.filled_by(255, n => "old{n}")
+  chapters = names.flat_map(name => chap(4, name, 0, 1))
+  stored = each(ctoc(4, "toc1", names.join(" ")) + chapters, copy chapters)
+  expect imported(stored, "0:01-0:02 New\n".repeat(255)).0 == "255 added, 0 changed, 255 removed"
+  expect imported(stored, "0:01-0:02 New\n".repeat(256)) fails :bad_edit(
+    "table toc1 would have more than the 255 entries that ID3v2 allows"
+  )
+}
+
+test "a line may only end before it starts if its chapter already does just so" {
+  stored = chap(4, "a", 2000, 1000, title(4, "Old"))
+  expect imported(stored, "0:02-0:01 New").1 == chap(4, "a", 2000, 1000, title(4, "New"))
+  notes = each("\n0:02-0:00 Old", "\n0:03-0:01 Old", "0:02-0:01 Old\n0:02-0:01 Old\n0:03-0:00")
+  expect imported(stored, notes) fails :bad_notes("line 2 of the notes ends before it starts")
+}
+
+test "a chapter with an unrecognized frame isn't removed" {
+  stored = chap(4, "b", 30, 40, picture(4)) + chap(4, "a", 10, 20, frame(4, "TIT3", []))
+  expect imported(stored, "0:01-0:02 New") fails :bad_edit(
+    "no line takes over chapter a, which holds a picture, a link or another unrecognized frame, "
+      + "so give it a line or remove it first"
+  )
+}

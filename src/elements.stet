@@ -87,6 +87,12 @@ pub fn Table.is_top_level(self) -> Bool { (@flags & top_level_flag) != 0 }
 
 pub fn Table.is_ordered(self) -> Bool { (@flags & ordered_flag) != 0 }
 
+// Fails if the table is too full to be stored.
+pub fn Table.entry_count(self) -> u8 {
+  u8.of(@entries.size)
+    else fail Refusal.bad_edit("table {@id} would have more than the 255 entries that ID3v2 allows")
+}
+
 pub fn read_chapter(version: Version, frame: Frame) -> Chapter {
   claim if succeeds {
     result.is_in(version, frame) and result.original == frame and result.subframes.is_valid(version)
@@ -157,8 +163,7 @@ pub fn Table.to_frame(self, version: Version) -> Frame {
 
   claim if succeeds and @is_valid(version) { is_original(version, "CTOC", result) }
 
-  count = u8.of(@entries.size)
-    else fail Refusal.bad_edit("table {@id} would have more than the 255 entries that ID3v2 allows")
+  count = @entry_count()
   var contents = List<u8>()
   write_id(edit contents, @id)
   contents.extend([@flags, count])

@@ -12,10 +12,15 @@ pub fn Id.from_bytes(bytes: [u8]) -> Id? {
 // Returns an ID such as ch7 that isn't taken, counting up from `first`.
 pub fn unused(prefix: Str, first: Size, taken: Set<Id>) -> Id {
   var number = Int(first)
+  next_unused(prefix, edit number, taken)
+}
+
+// Like `unused`, and leaves `number` just past that ID's, so that the next call goes on from there.
+pub fn next_unused(prefix: Str, edit number: Int, taken: Set<Id>) -> Id {
   loop {
     id = Id.from_bytes("{prefix}{number}") else panic("the prefix has no zero byte")
-    if not taken.has(id) { return id }
     number += 1
+    if not taken.has(id) { return id }
   }
 }
 

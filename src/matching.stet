@@ -19,12 +19,15 @@ fn Pass.key(self, start: u32, title: Str) -> Key {
   }
 }
 
+pub spec fn is_pairing(chosen: [Size?], lines: [Line], chapters: [Chapter]) -> Bool {
+  chosen.size == lines.size and every choice in chosen {
+    if choice is some(position) { position < chapters.size }
+  }
+}
+
 // For each line, the position of the chapter that it takes over, if any.
 pub fn pair(lines: [Line], chapters: [Chapter]) -> List<Size?> {
-  claim result.size == lines.size
-  claim every chosen in result {
-    if chosen is some(position) { position < chapters.size }
-  }
+  claim is_pairing(result, lines, chapters)
 
   titles = chapters.map(chapter => show_notes.tidied(chapter.subframes.title))
   listed = List

@@ -13,6 +13,7 @@ pub fn edited(file: [u8], wanted: Edit) -> List<u8>? {
     :add(new) => added(before, new)
     :set(id, changes) => changed(before, id.bytes, changes)
     :remove(id) => removed(before, id.bytes)
+    :import(_) => panic("the model has no import yet")
   }
 
   keep_time_order(before, edit after)
