@@ -28,7 +28,9 @@ type Command =
   | add(file: cli.File, AddOptions)          // add a chapter
   | set(file: cli.File, id: Id, SetOptions)  // change a chapter's times, or any title
   | remove(file: cli.File, id: Id)           // remove a chapter, with all that's nested in it
-  | export(file: cli.File, ExportOptions)    // print the chapters as show notes
+  // make the chapters match show notes, from a file or - for standard input
+  | import(file: cli.File, notes: cli.FileOrDash, ImportOptions)
+  | export(file: cli.File, ExportOptions)  // print the chapters as show notes
 
 data AddOptions {
   start: Timestamp,   // when it starts, such as 90, 1:30 or 1:02:03.450
@@ -46,6 +48,11 @@ data SetOptions {
   where start is not none or end is not none or title is not none,
     "set needs --start, --end or --title"
 
+data ImportOptions {
+  end: Timestamp?,  // when the last line ends, in place of its own end
+  toc: Id?,         // the table of contents to list new chapters in, in place of the top-level one
+}
+
 data ExportOptions {
   plain: Bool,  // leave out ends and fractions of a second, for publishing
 }
@@ -59,6 +66,8 @@ AddOptions is cli.Cli {
 }
 
 SetOptions is cli.Cli { start as "--start TIME", end as "--end TIME" }
+
+ImportOptions is cli.Cli { end as "--end TIME", toc as "--table ID" }
 
 ExportOptions is cli.Cli
 
@@ -137,6 +146,11 @@ fn run(command: Command) {
       edit_file(file.path(), :set(id, changes))
     }
     :remove(file, id) => edit_file(file.path(), :remove(id))
+    :import(file, notes, options) => {
+      // The notes are read first, so that other edits never wait for someone to finish typing.
+      lines = show_notes.parse(io.reader_or_stdin(notes.path()).read_all(), options.end?.ms)
+      edit_file(file.path(), :import(edits.Notes { lines, toc: options.toc }))
+    }
     :export(file, options) => export(file.path(), options.plain)
   }
 }

@@ -430,6 +430,113 @@ test "export refuses a broken link before it prints anything" with scenarios {
   })
 }
 
+test "notes from a file become chapters, which export prints" with scenarios {
+  with_episode(concat([tag(3, title(3, "Episode 1")), "the audio"]), () => {
+    write_file(
+      "notes.txt",
+      "\u{feff}00:00 Intro\r\n\r\n(1:30.5) – Talking to Zoë\r\n  [20:00-20:30]\tAd\r\n"
+        + "62:03 - 10 things we learned \r\n",
+    )
+    expect run_command("import ep.mp3 notes.txt --end 1:10:00")
+      == CommandResult { stdout: "4 added, 0 changed, 0 removed\n" }
+    expect read_file_bytes("ep.mp3") is some(after) and after.ends_with("the audio")
+    expect run_command("export ep.mp3") == CommandResult {
+      stdout: "0:00 Intro\n1:30.500 Talking to Zoë\n20:00-20:30 Ad\n"
+        + "1:02:03-1:10:00 10 things we learned\n",
+    }
+
+    expect run_command("export ep.mp3 --plain") == CommandResult {
+      stdout: "0:00 Intro\n1:30 Talking to Zoë\n20:00 Ad\n1:02:03 10 things we learned\n",
+    }
+  })
+}
+
+fn latin_1_title(text: Str) -> List<u8> { frame(4, "TIT2", concat([[0], text])) }
+
+fn link() -> List<u8> {
+  frame(4, "WXXX", concat([zeros(2), "https://example.com/news"]))
+}
+
+test "notes on standard input add, change and remove chapters, or are refused" with scenarios {
+  body = concat([
+    ctoc(4, "toc", "intro news ch1 outro", latin_1_title("Contents")),
+    chap(4, "intro", 0, 10_000, latin_1_title("Intro"), offsets: (0, 0)),
+    chap(4, "news", 10_000, 20_000, latin_1_title("News") + link(), offsets: (0, 0)),
+    chap(4, "ch1", 20_000, 30_000, latin_1_title("Old ad"), offsets: (0, 0)),
+    chap(4, "outro", 30_000, 70_000, latin_1_title("Otro"), offsets: (0, 0)),
+  ])
+  expected = """
+    ID3v2.4 tag with 4 chapters
+
+    CHAPTER  START         END           TITLE
+    intro    00:00:00.000  00:00:10.000  Intro
+    ch2      00:00:10.000  00:00:15.000  Sponsor
+    news     00:00:15.000  00:00:30.000  News
+    outro    00:00:30.000  00:01:10.000  Outro
+
+    TABLE  KIND                TITLE     ENTRIES
+    toc    top-level, ordered  Contents  intro ch2 news outro
+
+    """
+  with_episode(concat([tag(4, body), "the audio"]), () => {
+    expect run_command("import ep.mp3 -", "0:00 Intro\n0:10 Sponsor\n0:15 News\n0:30-1:10 Outro\n")
+      == CommandResult { stdout: "1 added, 2 changed, 1 removed\n" }
+    expect run_command("list ep.mp3") == CommandResult { stdout: expected }
+    after = read_file_bytes("ep.mp3") else panic("the file is still there")
+    expect after.contains(link()) and after.ends_with("the audio")
+
+    (notes, reason) = each(
+      ("0:00 Intro\n0:10-1:10 Sponsor\n", "news"),
+      ("0:00 Intro\n\n10 things we learned\n0:15-1:10 News\n", "line 3"),
+      ("0:00 Intro\n0:15 News\n", "--end"),
+      ("", "no chapters"),
+    )
+    ran = run_command("import ep.mp3 -", notes)
+    expect (ran.exit_code, ran.stdout) == (1, "") and ran.stderr.contains(reason)
+    expect read_file_bytes("ep.mp3") == after
+  })
+}
+
+test "importing an export changes nothing, however odd the chapters are" with scenarios {
+  body = concat([
+    chap(3, "z", 30_000, 20_000, title(3, "- aside"), offsets: (0, 0)),
+    chap(3, "a", 0, 30_000, title(3, " Two\nlines "), offsets: (0, 0)),
+    chap(3, "b", 10_000, 30_000, link(), offsets: (0, 0)),
+  ])
+  notes = "0:00-0:30 Two lines\n0:10\n0:30-0:20 - - aside\n"
+
+  // No edit could be saved to a tag that's unsynchronised.
+  file = concat([tag(3, body, flags: each(0, 0x80)), "the audio"])
+  with_episode(file, () => {
+    expect run_command("export ep.mp3") == CommandResult { stdout: notes }
+    expect run_command("import ep.mp3 -", notes)
+      == CommandResult { stdout: "0 added, 0 changed, 0 removed\n" }
+    expect read_file_bytes("ep.mp3") == file
+  })
+}
+
+test "each option reaches the import" with scenarios {
+  tables = ctoc(4, "toc", "part") + ctoc(4, "part", "c", flags: 1)
+  with_episode(tag(4, tables + chap(4, "c", 0, 9000), flags: 0x10), () => {
+    expect run_command("import ep.mp3 - --table part --end 90", "0:00\n0:09-0:10").exit_code == 0
+    body = concat([
+      ctoc(4, "toc", "part"),
+      ctoc(4, "part", "c ch1", flags: 1),
+      chap(4, "c", 0, 9000),
+      chap(4, "ch1", 9000, 90_000),
+    ])
+    expect read_file_bytes("ep.mp3") == tag(4, body, flags: 0x10)
+  })
+}
+
+test "notes that can't be read exit with 3" with scenarios {
+  with_episode(episode(3), () => {
+    expect run_command("import ep.mp3 x")
+      == CommandResult { exit_code: 3, stderr: "chapters: \"x\": no such file or folder\n" }
+    expect read_file_bytes("ep.mp3") == episode(3)
+  })
+}
+
 // ## Output that can't be printed
 
 test "add exits with 0 if nobody reads its report" with scenarios {
