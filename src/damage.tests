@@ -1,5 +1,5 @@
 // Damages each byte of some good tags, to see that damage is never taken for a good tag.
-import ./edits { Changes, Edit, NewChapter }
+import ./edits { Changes, Edit, NewChapter, Notes }
 import ./episodes
 import ./ids { Id }
 import ./leading_tags
@@ -8,6 +8,7 @@ import ./model
 import ./model_edits
 import ./outlines { Outline }
 import ./samples { audio, chap, ctoc, frame, number, tag, title, zeros }
+import ./show_notes
 import ./tags
 
 type Sample = plain_2_3 | plain_2_4 | extended_2_3 | extended_with_footer
@@ -92,6 +93,7 @@ test "with any one byte changed, an edit gives the model's bytes or is refused w
     Edit.add(NewChapter { start: 1, end: 2 }),
     Edit.set(id, Changes { end: 5, title: "Zoë" }),
     Edit.remove(id),
+    Edit.import(Notes { lines: show_notes.parse("0:00.001 Zoë\n0:01 A\n0:02-0:03 New", none) }),
   )
   for position in 0..good.size - audio().size {
     var file = copy good

@@ -7,10 +7,14 @@ import ./model
 import ./model_edits
 import ./samples { audio, chap, ctoc, frame, number, picture, tag, title, zeros }
 
-// Runs a test's commands on a machine where ep.mp3 holds `file`.
+// For `episode`, these change one chapter, remove none and add one.
+const new_notes = "0:00 Intro\n0:30 Ad\n1:01.5-1:00:00 Guest\n"
+
+// Runs a test's commands on a machine where ep.mp3 holds `file`, and new.txt holds `new_notes`.
 fn with_episode(file: [u8], scene: fn()) {
   scenarios.run(main, autostart: false, () => {
     write_file("ep.mp3", file)
+    write_file("new.txt", new_notes)
     scene()
   })
 }
@@ -174,11 +178,12 @@ test "remove turns a chapter's room into padding" with scenarios {
   })
 }
 
-// The first edit moves the audio, and the others fit in the padding.
+// `add` and `import` move the audio, and the other edits fit in the padding.
 table Use | arguments: Str {
   add     | "add ep.mp3 --start 30 --end 40 --id ad"
   set     | "set ep.mp3 ch1 --title Hello"
   remove  | "remove ep.mp3 ch2"
+  import  | "import ep.mp3 new.txt"
   list    | "list ep.mp3"
   export  | "export ep.mp3"
 }
@@ -189,6 +194,7 @@ fn Use.expected(self, file: [u8]) -> List<u8>? {
     :add => :add(edits.NewChapter { start: 30_000, end: 40_000, id: Id.read("ad") })
     :set => :set(try Id.read("ch1"), edits.Changes { title: "Hello" })
     :remove => :remove(try Id.read("ch2"))
+    :import => :import(edits.Notes { lines: show_notes.parse(new_notes, none) })
     :list | :export => return if file.starts_with("ID3") and model.parse(file) is none {
       none
     } else {
@@ -206,7 +212,8 @@ test "two commands at once act as if one ran after the other" (first: Use, secon
 
 test "whatever fails, the file is the old one or the new one" with scenarios {
   set_time_limit(120s)
-  with_episode(episode(3), () => check_all_or_nothing("set ep.mp3 ch1 --title {"x".repeat(99)}"))
+  arguments = each("set ep.mp3 ch1 --title {"x".repeat(99)}", "import ep.mp3 new.txt")
+  with_episode(episode(3), () => check_all_or_nothing(arguments))
 }
 
 test "a file with any one byte changed is edited as the model says, or left alone" (

@@ -1,6 +1,7 @@
 // A slow, plain editor on top of the model's reader, written from README.md and NOTES.md. Of the
 // program, it uses only the types that say which edit is wanted.
-import ./edits { Changes, Edit, NewChapter }
+import ./edits { Changes, Edit, NewChapter, Notes }
+import ./ids { Id }
 import ./model { Element, Episode, Raw }
 import ./samples { frame, number, tag, zeros }
 
@@ -13,7 +14,7 @@ pub fn edited(file: [u8], wanted: Edit) -> List<u8>? {
     :add(new) => added(before, new)
     :set(id, changes) => changed(before, id.bytes, changes)
     :remove(id) => removed(before, id.bytes)
-    :import(_) => panic("the model has no import yet")
+    :import(notes) => imported(before, notes)
   }
 
   keep_time_order(before, edit after)
@@ -114,6 +115,64 @@ fn unlist(edit tables: List<Element>, id: [u8]) {
       unlist(edit tables, emptied.id)
     }
   }
+}
+
+// A chapter's title as `export` prints it, without the dash that it may put before it.
+pub fn exported_title(major: Int, chapter: Element) -> Text {
+  values = chapter.title_values(major) else panic("a good tag's titles are valid")
+  var chars = values.join(" / ").char_list().map(char => {
+    if Int(char) < 32 or 127 <= Int(char) < 160 { Char(32) } else { char }
+  })
+
+  while chars.first() == ' ' { _ = chars.remove(0) }
+  while chars.last() == ' ' { _ = chars.pop() }
+  chars.map(char => "{char}").join("")
+}
+
+// An import is made here as a run of sets, then of adds, and then of removes.
+fn imported(before: Episode, notes: Notes) -> Episode? {
+  var left = before.chapters.sorted_by(chapter => chapter.times.0), lines = copy notes.lines
+  var episode = copy before
+  for pass in 1..=3 {
+    for line in replace(edit lines, []) {
+      found = left.find_where(chapter => {
+        (pass == 2 or chapter.times.0 == line.start)
+          and (pass == 3 or exported_title(before.major, chapter) == line.title)
+      })
+
+      if found is some(index) {
+        chapter = left.remove(index)
+        var changes = Changes {}
+        if chapter.times != (Int(line.start), Int(line.end)) {
+          changes = Changes { start: line.start, end: line.end }
+        }
+
+        if exported_title(before.major, chapter) != line.title { changes.title = line.title }
+        episode = try changed(episode, chapter.id, changes)
+      } else {
+        lines.push(line)
+      }
+    }
+  }
+
+  for line in lines {
+    id = Id.from_bytes(free_id(episode, "ch", 1))
+    new = NewChapter { start: line.start, end: line.end, title: line.title, id, toc: notes.toc }
+    episode = try added(episode, new)
+  }
+
+  // The first table is in time order, so it has to stay so from one add to the next.
+  if before.tables.is_empty() and not lines.is_empty() {
+    unsorted = copy episode
+    episode.tables[0].entries.sort_by(entry => start_of(unsorted, entry))
+  }
+
+  for chapter in left {
+    if chapter.nested.any(raw => raw.id != "TIT2") { return none }
+    episode = try removed(episode, chapter.id)
+  }
+
+  episode
 }
 
 fn retitled(major: Int, take element: Element, wanted: Text?) -> Element? {

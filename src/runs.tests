@@ -1,11 +1,14 @@
 // Runs of edits on drawn files, in which all of the format's features can meet.
 import random { Rng }
-import ./edits { Changes, Edit, NewChapter }
+import ./edits { Changes, Edit, NewChapter, Notes }
 import ./episodes
 import ./ids { Id }
-import ./model
-import ./model_edits
+import ./model { Episode, Raw }
+import ./model_edits { exported_title }
+import ./outlines
 import ./samples { audio, chap, ctoc, frame, number, picture, tag, zeros }
+import ./show_notes { Line }
+import ./tags
 
 // There are few of each, so that edits collide. Some are IDs that the program would choose.
 const chapter_ids: List<Text> = ["a", "b", "ch4", "toc1"]
@@ -22,6 +25,8 @@ fn drawn_title(edit rng: Rng, major: Int) -> List<u8> {
     [1, 0xfe, 0xff, 0, 'A', 0, 0],
     [2, 0x20, 0xac, 0xd8, 0x3c, 0xdf, 0x99],
     [3, 'A', 0, 'B'],
+    [0, ' ', 'A', 0x85],
+    [0, '-', '\t', 'A'],
   ]
   body = pick(edit rng, bodies)
   restored(edit rng, major, frame(major, "TIT2", body))
@@ -146,4 +151,109 @@ test "any run of edits on any good file matches the model, byte for byte" (seed:
 
   // Agreeing on refusals alone would show little.
   expect changes >= 10
+}
+
+// ## Imports
+
+fn parsed(file: [u8]) -> Episode { model.parse(file) else panic("the tag is good") }
+
+// Most lines have some of an old chapter's start, end and title, so that every pass has work to do.
+fn drawn_notes(edit rng: Rng, episode: Episode) -> Notes {
+  var wanted = episode.chapters.filter(_ => rng.below(5) > 0).map(chapter => {
+    (chapter.times.0, chapter.times.1, exported_title(episode.major, chapter))
+  })
+
+  wanted.grow_by(if wanted.is_empty() { 1 } else { pick(edit rng, [0, 0, 1, 2]) }, (3, 7, "A"))
+  rng.shuffle(edit wanted)
+
+  var lines = List<Line>()
+  for (start, end, title) in wanted {
+    lines.push(Line {
+      number: lines.size + 1,
+      start: u32(pick(edit rng, [start, start, rng.below(6)])),
+      end: u32(pick(edit rng, [end, end, 5 + rng.below(3)])),
+      title: if rng.below(3) == 0 { pick(edit rng, titles) } else { title },
+    })
+  }
+
+  toc = drawn_id(edit rng, table_ids)
+  Notes {
+    lines: lines.sorted_by(line => line.start),
+    toc: if rng.below(4) == 0 { toc } else { none },
+  }
+}
+
+test "any run of imports on any good file matches the model, byte for byte" (seed: u64) {
+  set_time_limit(120s)
+  var rng = random.new(seed), changes = 0
+  for _ in 0..30 {
+    var file = drawn_file(edit rng)
+    for _ in 0..4 {
+      wanted: Edit = :import(drawn_notes(edit rng, parsed(file)))
+      after = some(episodes.apply(file, wanted).file) catch _ { none }
+      expect (wanted, after) == (wanted, model_edits.edited(file, wanted))
+      if after is some(next) and next != file {
+        changes += 1
+        file = next
+      }
+    }
+  }
+
+  expect changes >= 10
+}
+
+fn headings(episode: Episode) -> Map<List<u8>, (Int, Int, Text)> {
+  Map.of(episode.chapters, chapter => {
+    (chapter.id, (chapter.times.0, chapter.times.1, exported_title(episode.major, chapter)))
+  })
+}
+
+// Each nested frame that isn't a title, with the ID of its chapter or its table.
+fn unrecognized(episode: Episode) -> List<(List<u8>, Raw)> {
+  (episode.chapters + episode.tables).sorted_by(owner => owner.id[..]).flat_map(owner => {
+    owner.nested.filter(raw => raw.id != "TIT2").map(raw => (owner.id, raw))
+  })
+}
+
+// This only reads the two files, so it would notice a mistake that the model's import shared.
+test "an import gives just the notes' chapters, loses nothing else and counts what it did" (
+  seed: u64,
+) {
+  set_time_limit(120s)
+  var rng = random.new(seed), accepted = 0
+  for _ in 0..100 {
+    file = drawn_file(edit rng)
+    notes = drawn_notes(edit rng, parsed(file))
+    edited = episodes.apply(file, :import(notes)) catch _ { continue }
+    accepted += 1
+
+    (before, after) = (parsed(file), parsed(edited.file))
+    (was, now) = (headings(before), headings(after))
+    expect now.values().sorted()
+      == notes.lines.map(line => (Int(line.start), Int(line.end), line.title)).sorted()
+    expect unrecognized(after) == unrecognized(before)
+    expect after.others == before.others and after.audio == before.audio
+
+    added = now.count((id, _) => not was.has(id))
+    changed = now.count((id, heading) => was.has(id) and was.get(id) != heading)
+    removed = was.count((id, _) => not now.has(id))
+    expect edited.report == "{added} added, {changed} changed, {removed} removed"
+  }
+
+  expect accepted >= 10
+}
+
+test "importing any good file's export leaves it byte for byte as it was" (seed: u64) {
+  set_time_limit(120s)
+  var rng = random.new(seed)
+  for _ in 0..100 {
+    file = drawn_file(edit rng)
+    found = tags.read(file) else panic("the file has a tag")
+    chapters = outlines.read(found.header.version, found.frames).chapters
+    if chapters.is_empty() { continue }
+
+    lines = show_notes.parse(show_notes.format(chapters, is_plain: false), none)
+    expect episodes.apply(file, :import(Notes { lines }))
+      == episodes.Edited { file, report: "0 added, 0 changed, 0 removed" }
+  }
 }
