@@ -24,7 +24,7 @@ audio = b"\xff\xfb" + bytes(100)
 
 original = tag(b"") + harmless + with_table + audio
 EPISODE.write_bytes(original)
-for command in [["list"], ["add", "--start", "0", "--end", "1"]]:
+for command in [["list"], ["export"], ["add", "--start", "0", "--end", "1"]]:
     ran = run(*command)
     assert (ran.returncode, ran.stdout) == (1, b"") and b"another tag" in ran.stderr, ran
     assert EPISODE.read_bytes() == original
@@ -35,9 +35,11 @@ assert EPISODE.read_bytes().endswith(harmless + audio)
 assert run("list").stdout.startswith(b"ID3v2.3 tag with 1 chapter\n")
 EPISODE.unlink()
 
-# The pipe stays open, so list would wait for ever if it read through the audio.
+# The pipe stays open, so list and export would wait for ever if it read through the audio.
 os.mkfifo(EPISODE)
 pipe = os.open(EPISODE, os.O_RDWR)
 os.write(pipe, tag(b"") * 3 + audio)
 assert run("list").stdout == b"ID3v2.3 tag with 0 chapters\n"
+os.write(pipe, tag(b"CHAP\0\0\0\x12\0\0a\0" + bytes(16)) + audio)
+assert run("export").stdout == b"0:00-0:00\n"
 EPISODE.unlink()

@@ -14,6 +14,9 @@ COMMANDS = [
     ["add", "--start", "0", "--end", "1"],
     ["set", "a", "--title", "New"],
     ["remove", "a"],
+    ["export"],
+    ["import", "kept.txt"],
+    ["import", "cut.txt"],
 ]
 
 
@@ -54,8 +57,14 @@ def cpu_seconds_so_far():
     return usage.ru_utime + usage.ru_stime
 
 
-def cpu_seconds(file, command, *arguments):
-    EPISODE.write_bytes(file)
+def cpu_seconds(length, count, command, *arguments):
+    EPISODE.write_bytes(episode(length, count))
+
+    # Every line fits many chapters. The first notes change them all, and the others remove most.
+    titled = f"0:00-0:01 {'x' * length}\n" * 2
+    Path("kept.txt").write_text(titled + "0:00-0:01 New\n" * count + "0:01-0:02 Added\n")
+    Path("cut.txt").write_text(titled)
+
     before = cpu_seconds_so_far()
     subprocess.run(
         [os.environ["PROGRAM"], command, EPISODE, *arguments], stdout=subprocess.DEVNULL, check=True
@@ -64,9 +73,9 @@ def cpu_seconds(file, command, *arguments):
 
 
 # The two together should cost about the sum of what each costs alone, and not the product.
-files = [episode(LONG, 1), episode(1, MANY), episode(LONG, MANY)]
+shapes = [(LONG, 1), (1, MANY), (LONG, MANY)]
 for command in COMMANDS:
-    long, many, both = (cpu_seconds(file, *command) for file in files)
+    long, many, both = (cpu_seconds(*shape, *command) for shape in shapes)
     apart = long + many
     assert both <= 4 * apart + 0.5, f"{command[0]} took {both:.1f} s, and {apart:.1f} s apart"
 

@@ -27,10 +27,9 @@ def table(name, entry, flags):
     return frame(b"CTOC", name + bytes([0, flags, 1]) + entry + b"\0")
 
 
-def run(command, *arguments, exit_code=0):
-    ran = subprocess.run(
-        [os.environ["PROGRAM"], command, EPISODE, *arguments], capture_output=True, text=True
-    )
+def run(command, *arguments, exit_code=0, notes=None):
+    command_line = [os.environ["PROGRAM"], command, EPISODE, *arguments]
+    ran = subprocess.run(command_line, input=notes, capture_output=True, text=True)
     assert ran.returncode == exit_code, ran.stderr
     return ran.stdout + ran.stderr
 
@@ -46,6 +45,10 @@ EPISODE.write_bytes(original)
 
 assert run("list").startswith(f"ID3v2.4 tag with {CHAPTERS + 1:,} chapters")
 assert "outgrow" in run("set", "c5", "--title", "x", exit_code=1)
+exported = run("export")
+assert exported.count("\n") == CHAPTERS + 1 and exported.endswith("\n1:39.999-1:40\n")
+assert run("import", "-", notes=exported) == "0 added, 0 changed, 0 removed\n"
+assert "255 entries" in run("import", "-", exit_code=1, notes="2:00-3:00 New\n" * 1_000_000)
 assert EPISODE.read_bytes() == original
 
 run("remove", "t0")
@@ -54,4 +57,10 @@ assert EPISODE.read_bytes() == header + (picture + chapters).ljust(MAX_SIZE, b"\
 assert "255 entries" in run("add", "--start", "0", "--end", "1", exit_code=1)
 run("set", "c5", "--title", "Found")
 assert "00:00:00.005  00:00:00.006  Found" in run("list")
+
+assert "255 entries" in run("import", "-", exit_code=1, notes="2:00-3:00 New\n" * CHAPTERS)
+report = run("import", "-", notes="0:00 New\n1:00:00 Found\n2:00:00-3:00:00 Last\n")
+assert report == f"1 added, 2 changed, {CHAPTERS - 2} removed\n"
+assert run("export", "--plain") == "0:00 New\n1:00:00 Found\n2:00:00 Last\n"
+assert EPISODE.read_bytes().startswith(header + picture) and EPISODE.read_bytes().endswith(AUDIO)
 EPISODE.unlink()

@@ -85,6 +85,7 @@ def run(file, command, loss=None, loses_errors=False):
     return ran.returncode, EPISODE.read_bytes()
 
 
+Path("notes.txt").write_text("0:00 Intro\n0:10-0:20 News\n")
 for name, loses_errors in itertools.product(["a", LONG_ID], [False, True]):
     add = ["add", "--start", "0", "--end", "1", "--id", name]
     _, tagged = run(AUDIO, add)
@@ -95,6 +96,7 @@ for name, loses_errors in itertools.product(["a", LONG_ID], [False, True]):
         (tagged, ["set", name, "--title", "Intro"], 0),
         (tagged, ["set", name, "--end", "1"], 0),  # This changes nothing.
         (tagged, ["remove", name], 0),
+        (tagged, ["import", "notes.txt"], 0),
         (tagged, add, 1),
     ]:
         _, edited = run(file, command)
@@ -102,8 +104,9 @@ for name, loses_errors in itertools.product(["a", LONG_ID], [False, True]):
             code, after = run(file, command, loss, loses_errors)
             assert code == exit_code and after == edited, (command[0], loss.__name__, code)
 
-    # Printing is list's job, so it fails, even if all it has to say is that there's no tag.
+    # Printing is these commands' job, so they fail, even if all list says is that there's no tag.
     for loss, exit_code in LOSSES.items():
         assert run(tagged, ["list"], loss, loses_errors)[0] == exit_code, loss.__name__
+        assert run(tagged, ["export"], loss, loses_errors)[0] == exit_code, loss.__name__
         without_tag = 101 if exit_code == 3 else exit_code
         assert run(AUDIO, ["list"], loss, loses_errors)[0] == without_tag, loss.__name__

@@ -57,6 +57,16 @@ expect_text out 'with 8 chapters'
 expect_exit 0 "$PROGRAM" list episode.mp3
 expect_text out 'with 9 chapters'
 
+# Notes can be piped from a file back into it, and can come from a file in any folder.
+"$PROGRAM" export link.mp3 | sed 's/Café/Tea/' | expect_exit 0 "$PROGRAM" import link.mp3 -
+expect_text out '0 added, 1 changed, 0 removed'
+"$PROGRAM" export link.mp3 > show/notes.txt
+expect_text show/notes.txt '0:00-1:30 Tea 🎙'
+expect_exit 0 "$PROGRAM" import episode.mp3 show/notes.txt
+expect_text out '0 added, 1 changed, 8 removed'
+expect_exit 3 "$PROGRAM" import episode.mp3 show
+expect_exit 3 "$PROGRAM" import episode.mp3 - < show
+
 expect_exit 3 "$PROGRAM" list missing
 expect_text err 'no such file or folder'
 
