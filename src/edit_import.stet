@@ -18,37 +18,130 @@ fn import_notes(edit outline: Outline, notes: Notes) -> Text {
   check_lines(notes.lines, chosen, outline.chapters)
   removed = left_over(chosen, outline.chapters)
 
-  taken = ids_in(outline)
-  var made = List<Chapter>(), added = List<Id>(), changed = 0, next_number = 1
-  for at, line in notes.lines {
+  var taken = ids_in(outline)
+  Made { chapters, added, changed } = take make_chapters(notes.lines, chosen, outline, taken)
+  taken.extend(added)
+
+  spec before = outline
+  spec made = chapters
+  outline.chapters = in_stored_order(chapters, outline.chapters)
+  prove are_from_lines(notes.lines, before.chapters, made)
+    and is_permutation(outline.chapters, made)
+  prove loses_no_frame(before.chapters, made)
+  prove loses_no_frame(before.chapters, outline.chapters)
+  prove are_chapters_edited(:import(notes), before.chapters, outline.chapters)
+  prove every id in removed {
+    every now in made { now.id != id }
+  }
+
+  prove every id in removed { not outline.has_id(id) }
+  prove every toc in outline.tables {
+    every now in made { now.id != toc.id }
+  }
+
+  prove every now in made { taken.has(now.id) }
+  prove every now in outline.chapters {
+    added.has(now.id) or any was in before.chapters { was.id == now.id }
+  }
+
+  prove if before.is_valid() { outline.is_valid() }
+  update_tables(edit outline, added, removed, notes.toc, taken)
+  "{added.size} added, {changed} changed, {removed.size} removed"
+}
+
+// One chapter for each line, in their order. `added` has the new ones' IDs, and `changed` counts
+// the old ones that aren't as they were.
+data Made { chapters: List<Chapter> = [], added: List<Id> = [], changed: Int = 0 }
+
+fn make_chapters(lines: [Line], chosen: [Size?], outline: Outline, taken: Set<Id>) -> Made {
+  proved require matching.is_pairing(chosen, lines, outline.chapters)
+  proved require every at, line in lines { chosen[at] is not none or line.start <= line.end }
+  claim if succeeds {
+    is_made_so_far(result, lines.size, lines, chosen, outline, taken)
+  }
+
+  var made = Made {}, next_number = 1
+  for at, line in lines {
+    invariant is_made_so_far(made, at, lines, chosen, outline, taken)
+
     if chosen[at] is some(position) {
-      var chapter = copy outline.chapters[position]
-      changes = changes_for(line, chapter)
-      set_chapter(edit chapter, outline.version, changes)
-      made.push(chapter)
-      if changes != Changes {} { changed += 1 }
+      was = outline.chapters[position]
+      made.chapters.push(taken_over(outline.version, was, line))
+      if changes_for(line, was) != Changes {} { made.changed += 1 }
     } else {
       id = ids.next_unused("ch", edit next_number, taken)
-      made.push(new_chapter(outline.version, id, line.start, line.end, line.title))
-      added.push(id)
+      made.chapters.push(new_chapter(outline.version, id, line.start, line.end, line.title))
+      made.added.push(id)
     }
   }
 
-  restore_order(edit made, outline.chapters)
-  outline.chapters = made
+  made
+}
+
+spec fn is_made_so_far(
+  made: Made,
+  done: Int,
+  lines: [Line],
+  chosen: [Size?],
+  outline: Outline,
+  taken: Set<Id>,
+) -> Bool {
+  made.chapters.size == done
+    and done <= lines.size
+    and matching.is_pairing(chosen, lines, outline.chapters)
+    and (every id in made.added {
+      not taken.has(id) and any now in made.chapters { now.id == id }
+    })
+    and every at, now in made.chapters {
+      (if outline.is_valid() { now.is_valid(outline.version) })
+        and if chosen[at] is some(position) {
+          is_taken_over(lines[at], outline.chapters[position], now)
+        } else {
+          is_new(lines[at], now) and made.added.has(now.id)
+        }
+    }
+}
+
+fn taken_over(version: Version, was: Chapter, line: Line) -> Chapter {
+  claim if succeeds { is_taken_over(line, was, result) }
+  claim if succeeds and was.is_valid(version) { result.is_valid(version) }
+
+  var chapter = copy was
+  set_chapter(edit chapter, version, changes_for(line, was))
+  chapter
+}
+
+// Brings the tables into step with the chapters. A new table's ID is none of those `taken`.
+fn update_tables(edit outline: Outline, added: [Id], removed: [Id], named: Id?, taken: Set<Id>) {
+  proved require links.has_unique_table_ids(outline)
+  proved require every chapter in outline.chapters { taken.has(chapter.id) }
+  proved require every id in added {
+    any chapter in outline.chapters { chapter.id == id }
+  }
+
+  proved require every id in removed { taken.has(id) and not outline.has_id(id) }
+  claim outline == Outline { ..old outline, tables: outline.tables }
+  claim if succeeds { are_pruned(old outline.tables, outline) }
+  claim if succeeds {
+    every id in added { lists(outline.tables, named, id) }
+  }
+
+  claim if succeeds and (old outline).is_valid() { outline.is_valid() }
 
   // Listing comes first, so that a table whose chapters are all replaced is never seen empty.
-  if not added.is_empty() { list_added(edit outline, added, notes.toc, taken) }
+  if not added.is_empty() { list_added(edit outline, added, named, taken) }
   unlist_removed(edit outline, removed)
 
   // Saving would refuse it too, but only after following and sorting any number of entries.
   for toc in outline.tables { _ = toc.entry_count() }
-  "{added.size} added, {changed} changed, {removed.size} removed"
 }
 
 // A chapter that already ends before it starts may stay so, or its export couldn't be imported.
 fn check_lines(lines: [Line], chosen: [Size?], chapters: [Chapter]) {
   proved require matching.is_pairing(chosen, lines, chapters)
+  claim if succeeds {
+    every at, line in lines { chosen[at] is not none or line.start <= line.end }
+  }
 
   for at, line in lines {
     stored = chosen[at].map(position => (chapters[position].start, chapters[position].end))
@@ -60,21 +153,32 @@ fn check_lines(lines: [Line], chosen: [Size?], chapters: [Chapter]) {
 
 // The IDs of the chapters that no line takes over. Fails if one has a frame that would be lost.
 fn left_over(chosen: [Size?], chapters: [Chapter]) -> List<Id> {
-  kept = Set.of(chosen.filter_map(position => position))
-  var left = List<Chapter>()
-  for position, chapter in chapters {
-    if not kept.has(position) { left.push(chapter) }
+  claim if succeeds {
+    every position, chapter in chapters {
+      chosen.has(position) or chapter.subframes.unrecognized().is_empty()
+    }
   }
 
-  if left.filter(chapter => chapter.subframes.has_unrecognized()).min_by(chapter => chapter.start)
-      is some(chapter) {
+  claim if succeeds {
+    every id in result {
+      any position in 0..chapters.size { chapters[position].id == id and not chosen.has(position) }
+    }
+  }
+
+  kept = Set.of(chosen.filter_map(position => position))
+  left = List
+    .filled_by(chapters.size, position => Size(position))
+    .filter(position => not kept.has(position))
+
+  holding = left.filter(position => chapters[position].subframes.has_unrecognized())
+  if holding.min_by(position => chapters[position].start) is some(first) {
     fail Refusal.bad_edit(
-      "no line takes over chapter {chapter.id}, which holds a picture, a link or another "
-        + "unrecognized frame, so give it a line or remove it first"
+      "no line takes over chapter {chapters[first].id}, which holds a picture, a link or "
+        + "another unrecognized frame, so give it a line or remove it first"
     )
   }
 
-  left.map(chapter => chapter.id)
+  left.map(position => chapters[position].id)
 }
 
 // Only what differs is set, so a title that's exported as the line has it stays as it's stored.
@@ -87,10 +191,11 @@ fn changes_for(line: Line, chapter: Chapter) -> Changes {
 }
 
 // Puts the chapters that were `stored` in their old order, and new ones after them as `add` would.
-fn restore_order(edit made: List<Chapter>, stored: [Chapter]) {
-  claim is_permutation(made, old made)
+fn in_stored_order(take made: List<Chapter>, stored: [Chapter]) -> List<Chapter> {
+  claim is_permutation(result, old made)
 
   var positions = Map<Id, Size>()
   for position, chapter in stored { positions[chapter.id] = position }
   made.sort_by(chapter => positions.get(chapter.id) else stored.size)
+  made
 }

@@ -31,20 +31,21 @@ spec fn is_changed(changes: Changes, was: Chapter, now: Chapter) -> Bool {
     and is_retitled(was.subframes, now.subframes, changes.title)
 }
 
-// The chapter has the line's times and title. It's either new, or an old one that was changed as by
-// `set`, and whose title stays as it was stored if `export` would print it as the line has it.
-spec fn is_from_line(line: Line, before: [Chapter], now: Chapter) -> Bool {
-  (is_as_asked(NewChapter { start: line.start, end: line.end, title: line.title }, now)
-      and every was in before { was.id != now.id })
-    or any was in before {
-      title = if show_notes.tidied(was.subframes.title) == line.title {
-        none
-      } else {
-        some(line.title)
-      }
+spec fn is_new(line: Line, chapter: Chapter) -> Bool {
+  is_as_asked(NewChapter { start: line.start, end: line.end, title: line.title }, chapter)
+}
 
-      is_changed(Changes { start: line.start, end: line.end, title }, was, now)
-    }
+// The chapter was changed as by `set`. Its title stays as it was stored if that's what the line
+// says.
+spec fn is_taken_over(line: Line, was: Chapter, now: Chapter) -> Bool {
+  title = if show_notes.tidied(was.subframes.title) == line.title { none } else { some(line.title) }
+  is_changed(Changes { start: line.start, end: line.end, title }, was, now)
+}
+
+// The chapter has the line's times and title, whether it's new or an old one.
+spec fn is_from_line(line: Line, before: [Chapter], now: Chapter) -> Bool {
+  (is_new(line, now) and every was in before { was.id != now.id })
+    or any was in before { is_taken_over(line, was, now) }
 }
 
 // There's one chapter for each line, in the lines' order, and no other.

@@ -75,6 +75,7 @@ pub fn apply(edit outline: Outline, wanted: Edit) -> Text {
   if were_chapters_in_order { outline.chapters.sort_by(chapter => chapter.start) }
   sort_entries(edit outline.tables, tables_in_order, starts)
   proof sorting_keeps_tables(wanted, old outline.tables, unsorted, outline)
+  proof sorting_keeps_listed(wanted, old outline.chapters, unsorted, outline)
   report
 }
 
@@ -90,6 +91,19 @@ proof fn sorting_keeps_tables(wanted: Edit, before: [Table], unsorted: Outline, 
   require is_permutation(sorted.chapters, unsorted.chapters),
     is_reordered(unsorted.tables, sorted.tables)
   claim are_tables_kept(wanted, before, sorted)
+}
+
+proof fn sorting_keeps_listed(wanted: Edit, before: [Chapter], unsorted: Outline, sorted: Outline) {
+  require is_listed(wanted, before, unsorted)
+  require is_permutation(sorted.chapters, unsorted.chapters),
+    is_reordered(unsorted.tables, sorted.tables)
+  claim is_listed(wanted, before, sorted)
+
+  prove every named: Id? {
+    every id: Id {
+      if lists(unsorted.tables, named, id) { lists(sorted.tables, named, id) }
+    }
+  }
 }
 
 fn sort_entries(edit tables: List<Table>, chosen: Set<Id>, starts: Starts) {
@@ -145,6 +159,30 @@ fn ids_in(outline: Outline) -> Set<Id> {
 
 // Lists chapters that were just added. If that takes a new table, its ID is none of those `taken`.
 fn list_added(edit outline: Outline, added: [Id], named: Id?, taken: Set<Id>) {
+  proved require every id in added {
+    any chapter in outline.chapters { chapter.id == id }
+  }
+
+  claim outline == Outline { ..old outline, tables: outline.tables }
+  claim if succeeds {
+    every id in added { lists(outline.tables, named, id) }
+  }
+
+  claim if succeeds and (old outline).is_valid() { outline.is_valid() }
+
+  // Tables only gain entries, or else the first one is made.
+  claim if succeeds {
+    if (old outline.tables).is_empty() {
+      outline.tables is [first] and not taken.has(first.id)
+    } else {
+      outline.tables.size == old outline.tables.size and every at, was in old outline.tables {
+        now = outline.tables[at]
+        now == Table { ..was, entries: now.entries }
+          and every entry in was.entries { now.entries.has(entry) }
+      }
+    }
+  }
+
   if outline.tables.is_empty() and named is none {
     // The first table lists the older chapters too, or players that follow it would hide them.
     entries = outline.chapters.sorted_by(chapter => chapter.start).map(chapter => chapter.id)
@@ -176,6 +214,7 @@ fn set(edit outline: Outline, id: Id, changes: Changes) {
     are_tables_kept(:set(id, changes), old outline.tables, outline)
   }
 
+  claim if succeeds { (old outline).has_id(id) }
   claim if succeeds {
     are_chapters_edited(:set(id, changes), old outline.chapters, outline.chapters)
   }

@@ -39,12 +39,20 @@ pub fn pair(lines: [Line], chapters: [Chapter]) -> List<Size?> {
     // Each key's chapters are stacked with the first in `list`'s order on top.
     var remaining = Map<Key, List<Size>>()
     for position in reverse listed {
+      invariant every _, stack in remaining {
+        every stacked in stack { stacked < chapters.size }
+      }
+
       if is_taken[position] { continue }
       remaining.get_or_insert(pass.key(chapters[position].start, titles[position]), [])
         .push(position)
     }
 
     for at, line in lines {
+      invariant every _, stack in remaining {
+        every stacked in stack { stacked < chapters.size }
+      }
+
       if chosen[at] is not none { continue }
       edit fitting = remaining.get(pass.key(line.start, line.title)) else continue
       position = fitting.pop() else continue
