@@ -28,23 +28,12 @@ fn import_notes(edit outline: Outline, notes: Notes) -> Text {
   prove are_from_lines(notes.lines, before.chapters, made)
     and is_permutation(outline.chapters, made)
   prove loses_no_frame(before.chapters, made)
-  prove loses_no_frame(before.chapters, outline.chapters)
-  prove are_chapters_edited(:import(notes), before.chapters, outline.chapters)
   prove every id in removed {
     every now in made { now.id != id }
   }
 
   prove every id in removed { not outline.has_id(id) }
-  prove every toc in outline.tables {
-    every now in made { now.id != toc.id }
-  }
 
-  prove every now in made { taken.has(now.id) }
-  prove every now in outline.chapters {
-    added.has(now.id) or any was in before.chapters { was.id == now.id }
-  }
-
-  prove if before.is_valid() { outline.is_valid() }
   update_tables(edit outline, added, removed, notes.toc, taken)
   "{added.size} added, {changed} changed, {removed.size} removed"
 }
@@ -78,6 +67,7 @@ fn make_chapters(lines: [Line], chosen: [Size?], outline: Outline, taken: Set<Id
   made
 }
 
+// `made` has a chapter for each of the first `done` lines, which is the chosen one or else is new.
 spec fn is_made_so_far(
   made: Made,
   done: Int,

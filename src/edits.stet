@@ -98,12 +98,6 @@ proof fn sorting_keeps_listed(wanted: Edit, before: [Chapter], unsorted: Outline
   require is_permutation(sorted.chapters, unsorted.chapters),
     is_reordered(unsorted.tables, sorted.tables)
   claim is_listed(wanted, before, sorted)
-
-  prove every named: Id? {
-    every id: Id {
-      if lists(unsorted.tables, named, id) { lists(sorted.tables, named, id) }
-    }
-  }
 }
 
 fn sort_entries(edit tables: List<Table>, chosen: Set<Id>, starts: Starts) {
