@@ -28,18 +28,40 @@ A time is `[[HOURS:]MINUTES:]SECONDS[.mmm]`. `add` lists the chapter in the top-
 it creates if there's no table, or in the one that `--table ID` names. `set` can retitle a table
 too, and `--title ''` takes a title away. The exit code is 1 if the tag or the edit is refused, 2
 for a mistake on the command line, and 3 if a file can't be read or written. An edit that was saved
-exits with 0, and says nothing if its report can't be printed. `list` fails if it can't print, with
-3 or 101, or with 141 for a closed pipe.
+exits with 0, and says nothing if its report can't be printed. `list` and `export` fail if they
+can't print, with 3 or 101, or with 141 for a closed pipe.
 
 An edit puts a new file in the old one's place, so other hard links keep the old contents. It takes
-about three times the file's size in memory, and more if most of the file is tag. `list` reads only
-the tags at the start, and not the audio. If the disk fails just as the new file takes its place,
-the exit code is 3 though the edit may show. A script that tries `add` again should give `--id`, so
-that a second copy is refused.
+about three times the file's size in memory, and more if most of the file is tag. `list` and `export`
+read only the tags at the start, and not the audio. If the disk fails just as the new file takes its
+place, the exit code is 3 though the edit may show. A script that tries `add` again should give
+`--id`, so that a second copy is refused.
+
+## Show notes
+
+    chapters import episode.mp3 notes.txt --end 1:10:00
+    chapters export episode.mp3 --plain
+
+`import` makes the chapters match the notes in one edit, and prints a line such as
+`1 added, 2 changed, 0 removed`. Give `-` to read them from standard input. They look like this:
+
+    00:00 Intro
+    (1:30.5) – Talking to Zoë
+    [20:00-20:30] Ad
+    62:03 - 10 things we learned
+
+A line without an end lasts until the next one starts. `--end` gives the last line's end, in place
+of its own. A line takes over a chapter that has its title or its start, which keeps its ID, tables,
+picture and link. Other lines become chapters, listed as by `add`, with `--table ID` if you give it.
+Other chapters are removed, but the import is refused if one holds a picture, a link or another
+unrecognized frame. Give that chapter a line, or `remove` it first.
+
+`export` prints the chapters as notes that can be edited and imported again. `--plain`, for
+publishing, leaves out ends and cuts off fractions of a second. NOTES.md has the exact rules.
 
 ## What's left out
 
-| | `list` | Edits |
+| | `list` and `export` | Edits |
 |-|-|-|
 | ID3v2.2, or header flags that the version doesn't define | refused | refused |
 | A compressed or encrypted chapter or table, or the first title in one | refused | refused |
@@ -71,14 +93,17 @@ on `apply` in src/episodes.stet.
 - The new tag has the same version, and its frames, chapters and tables can all be read again.
 - Its unrecognized top-level frames are the same ones, byte for byte and in order.
 - So are the pictures, links and other unrecognized frames in each chapter and table, except in a
-  chapter that you removed.
+  chapter that you named to `remove`. An import loses none.
 - A chapter that you add or set has the times that you gave, and a title that you gave is its only
   one. It keeps what you didn't ask about, except the byte offset of a time that changed. No edit
   makes one end before it starts. A chapter that you remove is gone.
+- An import leaves one chapter for each line that was read, with that line's times and title, and no
+  others. Each is new or is an old one changed as by `set`, and an old title that counts as equal
+  stays as it's stored. Reading the lines, and tidying a title to compare it, are only tested.
 - No other chapter is lost, added or changed, except that byte offsets move just as far as the audio.
 - A table keeps its flags, its title unless you set that, and its entries for whatever is still in
-  the tag. Only `remove` drops a table, and only if nothing that it listed is left. A new chapter is
-  listed in a table, which is yours if you named one.
+  the tag. Only `remove` and `import` drop a table, and only if nothing that it listed is left. A
+  new chapter is listed in a table, which is yours if you named one.
 
 These are proved too:
 
@@ -89,7 +114,7 @@ These are proved too:
 - A tag is refused if a whole frame or its own footer comes right after where it says that it ends,
   unless that frame's ID is the marker of another format, such as RIFF. That `list` reads far enough
   to see it is only tested.
-- `list` writes no file. An edit writes only through the library's atomic update.
+- `list` and `export` write no file. An edit writes only through the library's atomic update.
 - Once that update has succeeded, the program chooses 0 as its exit code, even if the report can't
   be printed. That the lost report doesn't then override that code is only tested.
 - In this program's own code, no input can put an index out of range or overflow a size or a time.
@@ -104,15 +129,19 @@ These are proved too:
 - That a sensible edit is accepted, and that a refusal gives the right reason.
 - That an edit is refused for a CRC, restrictions, a seek index or a file that isn't MP3 or AAC, and
   that the header's flags and the extended header are kept.
-- That `list` refuses the same following tags as an edit does, and that harmless ones are allowed.
+- That `list` and `export` refuse the same following tags as an edit does, and that harmless ones
+  are allowed.
+- That importing what `export` printed leaves the file byte for byte as it was.
+- Reading show notes, which chapter each line takes over, which IDs are chosen, and the counts that
+  `import` prints.
 - That other damage is noticed, such as an extended header or a title whose size takes in a frame.
   No checksum is checked, so damage that leaves a tag well formed isn't noticed, such as a changed
   time, or a picture whose size takes in exactly the frames after it.
 - The way from the command line to the edit and from its bytes to the disk, that a refused edit
   leaves the file alone, and surviving a crash, a failing disk or two edits at once.
-- That an edit exits with 0, and `list` fails, when output goes to a full disk, a closed pipe or
-  another place that won't take it.
-- The text encodings, reading and showing times and IDs, and what `list` prints.
+- That an edit exits with 0, and `list` and `export` fail, when output goes to a full disk, a closed
+  pipe or another place that won't take it.
+- The text encodings, reading and showing times and IDs, and what `list` and `export` print.
 - That time and output grow in step with the tag's size, and with the number of tags.
 - The order of chapters and entries, which table is the default, that no table or entry is added
   needlessly, that an emptied table goes, finding loops, and the flags of a frame that's changed.
