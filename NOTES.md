@@ -2,11 +2,13 @@
 
 ## Open questions about the spec
 
-- **Do an untitled line and an untitled chapter have the same title?** `import` says that they do,
-  since `export` prints them alike. So the pass by title pairs them, even if another line starts
-  where that chapter does, and the chapter's picture goes to the untitled line.
-- **Should `import --table` refuse an ID that names no table, if no chapter is added?** It doesn't,
-  since the table is only looked for when there's something to list in it.
+- **May a cut drop a chapter that holds a picture, a link or another unrecognized frame?** The
+  ticket drops every chapter that's left with no length, but rule 2 only lets such a frame go with
+  a chapter that I `remove`. So that cut is refused, as an import would be, and names the chapter.
+- **Should a shift move a chapter that already ends before it starts?** Times change as by `set`,
+  which won't give it new times that are still backward. So the shift is refused until it's mended.
+- **Is a file with no tag that isn't MP3 or AAC "a file with no chapters" to `shift`?** It's refused,
+  as by every edit, since an M4A or a WAV may have chapters that this program can't see.
 
 ## Rules that must always hold
 
@@ -24,6 +26,9 @@
 10. Importing what `export` printed for the same file, without `--plain`, leaves it byte for byte as
     it was.
 11. An import never loses a picture, a link or any other unrecognized frame.
+12. After a shift that succeeds, each chapter covers the same part of the show as before, apart from
+    what was put in or cut.
+13. Inserting a stretch and then cutting that same stretch gives every chapter its old times back.
 
 ## Other rules
 
@@ -86,10 +91,12 @@
   stands alone before the title is dropped, even if no title follows.
 - Lines take over chapters in three passes: by start and title, then by title, then by start. In
   each, every remaining line in turn takes the first remaining chapter that fits, in `list`'s order.
-  Titles are compared as `export` prints them, and an equal one stays as it's stored.
+  Titles are compared as `export` prints them, and an equal one stays as it's stored. An untitled
+  line and an untitled chapter have the same title.
 - A chapter that's taken over changes as by `set`. It counts as changed if its start, end or title
   did. Other lines are listed as by `add`, with the lowest IDs of ch1, ch2… that the file wasn't
   using before the import. Other chapters go as by `remove`.
+- `import --table` isn't looked up unless a chapter is added, so only then is a wrong ID refused.
 - An import is one edit. What was in time order, and which table gets the new chapters, are judged
   before it. Whether a table is empty or too full is judged after it.
 - Chapters that start together keep their stored order, not the notes' order, and new ones go last.
@@ -107,3 +114,17 @@
 - In `export`, a title's control characters (U+0000 to U+001F and U+007F to U+009F) become spaces,
   and spaces around it go. If it then starts with a dash, it gets `- ` before it, with `--plain` too.
 - `export` refuses whatever `list` refuses, and then prints nothing.
+
+### Shifts
+
+- `--insert` makes every start at or after TIME, and every end after TIME, later by LENGTH. A chapter
+  with no length moves whole. It's refused if a time would pass 1193:02:47.295.
+- `--cut` makes every time after the stretch earlier by LENGTH, and every time within it TIME. The
+  stretch may reach past the largest time.
+- A cut drops a chapter that had some length and is left with none, as by `remove`. One that had no
+  length, or ended before it started, stays.
+- Times change as by `set`. A chapter counts as changed if it stays and its start or end moved.
+- A chapter that ends before it starts only stops a shift that would move it and leave it so.
+- A shift that changes nothing gives a file no tag, and still refuses a tag that no command can read.
+- A refusal for a chapter names the first in stored order. One that would lose a frame comes ahead
+  of one whose times can't be moved.
