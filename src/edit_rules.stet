@@ -5,7 +5,7 @@ spec fn is_named(wanted: Edit, id: Id) -> Bool {
   match wanted {
     :add(_) => false
     :set(named, _) | :remove(named) => named == id
-    :import(_) => true
+    :import(_) | :shift(_) => true
   }
 }
 
@@ -62,6 +62,32 @@ spec fn loses_no_frame(before: [Chapter], after: [Chapter]) -> Bool {
   }
 }
 
+spec fn new_start(shift: Shift, start: Int) -> Int {
+  match shift {
+    :insert(at, length) => if start < at { start } else { start + length }
+  }
+}
+
+// An end moves as a start does, except that one just at an insert stays if its chapter has length.
+spec fn new_end(shift: Shift, was: Chapter) -> Int {
+  if shift is :insert(at, _) and was.end == at and was.start != was.end { return was.end }
+  new_start(shift, was.end)
+}
+
+// The chapter got its new times as by `set`.
+spec fn is_shifted(shift: Shift, was: Chapter, now: Chapter) -> Bool {
+  now.start == new_start(shift, was.start)
+    and now.end == new_end(shift, was)
+    and is_changed(Changes { start: now.start, end: now.end }, was, now)
+}
+
+// Every chapter was shifted, and there's no other.
+spec fn are_shifted(shift: Shift, before: [Chapter], after: [Chapter]) -> Bool {
+  after.size == before.size and every was in before {
+    any now in after { is_shifted(shift, was, now) }
+  }
+}
+
 // The edit was made, and no other chapter was lost, changed or added.
 spec fn are_chapters_edited(wanted: Edit, before: [Chapter], after: [Chapter]) -> Bool {
   (every was in before { is_named(wanted, was.id) or after.has(was) }) and match wanted {
@@ -75,6 +101,7 @@ spec fn are_chapters_edited(wanted: Edit, before: [Chapter], after: [Chapter]) -
     :import(notes) => loses_no_frame(before, after) and any made: List<Chapter> {
       is_permutation(after, made) and are_from_lines(notes.lines, before, made)
     }
+    :shift(shift) => are_shifted(shift, before, after)
   }
 }
 
@@ -110,7 +137,7 @@ spec fn is_listed(wanted: Edit, before: [Chapter], after: Outline) -> Bool {
     :import(notes) => every now in after.chapters {
       (any was in before { was.id == now.id }) or lists(after.tables, notes.toc, now.id)
     }
-    :set(_, _) | :remove(_) => true
+    :set(_, _) | :remove(_) | :shift(_) => true
   }
 }
 

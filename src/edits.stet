@@ -1,5 +1,5 @@
 // The edits that a producer can ask for, and what each does to an outline.
-part edit_import, edit_rules
+part edit_import, edit_shift, edit_rules
 
 import ./elements { Chapter, Table, no_offset }
 import ./ids { Id }
@@ -12,7 +12,7 @@ import ./sizes { Version }
 import ./subframes { Subframes }
 import ./timestamps { Timestamp }
 
-pub type Edit = add(NewChapter) | set(Id, Changes) | remove(Id) | import(Notes)
+pub type Edit = add(NewChapter) | set(Id, Changes) | remove(Id) | import(Notes) | shift(Shift)
 
 // `toc` is the table to list it in.
 pub data NewChapter { start: u32, end: u32, title: Text = "", id: Id? = none, toc: Id? = none }
@@ -23,11 +23,15 @@ pub data Changes { start: u32? = none, end: u32? = none, title: Text? = none }
 // `toc` is the table to list new chapters in.
 pub data Notes { lines: List<Line>, toc: Id? = none }
 
+// What was done to the audio, in milliseconds.
+pub type Shift = insert(at: u32, length: u32)
+
 // Makes the edit, and returns a line that says what was done. Many players show chapters in the
 // order that they're stored, so whatever was in time order is kept so. An order that somebody
 // chose is left alone.
 pub fn apply(edit outline: Outline, wanted: Edit) -> Text {
-  // No chapter is lost or changed, apart from the one that was named. An import names them all.
+  // No chapter is lost or changed, apart from the one that was named. An import or a shift names
+  // them all.
   claim if succeeds {
     every chapter in old outline.chapters {
       is_named(wanted, chapter.id) or outline.chapters.has(chapter)
@@ -68,6 +72,7 @@ pub fn apply(edit outline: Outline, wanted: Edit) -> Text {
       "removed chapter {id}"
     }
     :import(notes) => import_notes(edit outline, notes)
+    :shift(shift) => shift_chapters(edit outline, shift)
   }
 
   starts = links.trace(outline) catch _ { panic("an edit never breaks a link") }

@@ -236,3 +236,53 @@ test "a chapter with an unrecognized frame isn't removed" {
       + "so give it a line or remove it first"
   )
 }
+
+// ## Shifts
+
+// Shifts the frames of a 2.4 tag, and returns the report and the frames that are left.
+fn shifted(stored: [u8], shift: Shift) -> (Text, List<u8>) {
+  var outline = outlines.read(:v2_4, frames.read(:v2_4, stored, "the tag").frames)
+  report = apply(edit outline, :shift(shift))
+  (report, outline.to_frames().flat_map(frame => frame.bytes))
+}
+
+test "an insert moves what comes after it, and lengthens a chapter that spans it" {
+  (was, now) = each(
+    ((0, 9), (0, 9)),
+    ((0, 10), (0, 10)),
+    ((9, 11), (9, 16)),
+    ((10, 11), (15, 16)),
+    ((11, 20), (16, 25)),
+    ((9, 9), (9, 9)),
+    ((10, 10), (15, 15)),
+    ((11, 11), (16, 16)),
+  )
+  expect shifted(chap(4, "a", was.0, was.1), :insert(10, 5))
+    == ("{if was == now { 0 } else { 1 }} changed, 0 removed", chap(4, "a", now.0, now.1))
+}
+
+test "a shifted chapter keeps all but the byte offset of a time that moved" {
+  nested = picture(4) + title(4, "A") + title(4, "B")
+  stored =
+    chap(4, "a", 0, 20, nested, offsets: (100, 200)) + chap(4, "b", 20, 30, offsets: (200, 300))
+  expect shifted(stored, :insert(10, 5)).1
+    == chap(4, "a", 0, 25, nested, offsets: (100, 0xffff_ffff)) + chap(4, "b", 25, 35)
+  expect shifted(stored, :insert(10, 0)) == ("0 changed, 0 removed", stored)
+}
+
+test "an insert may reach the largest time, but not pass it" {
+  expect shifted(two_chapters(), :insert(30, 0xffff_ffff - 40)).1
+    == chap(4, "a", 10, 20) + chap(4, "b", 0xffff_ffff - 10, 0xffff_ffff)
+  expect shifted(two_chapters(), :insert(40, 0xffff_ffff)).1 == two_chapters()
+  expect shifted(two_chapters(), :insert(30, 0xffff_ffff - 39)) fails :bad_edit(
+    "chapter b would pass 1193:02:47.295, the latest that it can hold"
+  )
+}
+
+test "a chapter that ends before it starts only stops a shift that would move it and leave it so" {
+  stored = chap(4, "a", 20, 10)
+  expect shifted(stored, each(Shift.insert(21, 5), :insert(0, 0))).1 == stored
+  expect shifted(stored, each(Shift.insert(0, 5), :insert(20, 5))) fails :bad_edit(
+    "chapter a ends before it starts, so mend it with set first"
+  )
+}

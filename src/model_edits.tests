@@ -1,6 +1,6 @@
 // A slow, plain editor on top of the model's reader, written from README.md and NOTES.md. Of the
 // program, it uses only the types that say which edit is wanted.
-import ./edits { Changes, Edit, NewChapter, Notes }
+import ./edits { Changes, Edit, NewChapter, Notes, Shift }
 import ./ids { Id }
 import ./model { Element, Episode, Raw }
 import ./samples { frame, number, tag, zeros }
@@ -15,6 +15,7 @@ pub fn edited(file: [u8], wanted: Edit) -> List<u8>? {
     :set(id, changes) => changed(before, id.bytes, changes)
     :remove(id) => removed(before, id.bytes)
     :import(notes) => imported(before, notes)
+    :shift(shift) => shifted(before, shift)
   }
 
   keep_time_order(before, edit after)
@@ -170,6 +171,31 @@ fn imported(before: Episode, notes: Notes) -> Episode? {
   for chapter in left {
     if chapter.nested.any(raw => raw.id != "TIT2") { return none }
     episode = try removed(episode, chapter.id)
+  }
+
+  episode
+}
+
+// A shift is made here as a run of sets.
+fn shifted(before: Episode, shift: Shift) -> Episode? {
+  var episode = copy before
+  for chapter in before.chapters {
+    var (start, end) = chapter.times
+    match shift {
+      :insert(at, length) => {
+        if start == end {
+          if start >= at { (start, end) = (start + length, end + length) }
+        } else {
+          if start >= at { start += length }
+          if end > at { end += length }
+        }
+      }
+    }
+
+    if (start, end) != chapter.times {
+      changes = Changes { start: try u32.of(start), end: try u32.of(end) }
+      episode = try changed(episode, chapter.id, changes)
+    }
   }
 
   episode

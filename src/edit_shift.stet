@@ -1,0 +1,41 @@
+// The edit that makes the chapters follow the show, after a stretch of audio was put in.
+part of edits
+
+// Returns a line that says how many chapters were changed and removed.
+fn shift_chapters(edit outline: Outline, shift: Shift) -> Text {
+  var changed = 0
+  for edit chapter in outline.chapters {
+    (start, end) = shifted_times(shift, chapter)
+    if (start, end) != (chapter.start, chapter.end) {
+      move_chapter(edit chapter, outline.version, start, end)
+      changed += 1
+    }
+  }
+
+  "{changed} changed, 0 removed"
+}
+
+// The chapter's start and end after the shift, which may be more than it can hold.
+fn shifted_times(shift: Shift, chapter: Chapter) -> (Int, Int) {
+  (start, end) = (Int(chapter.start), Int(chapter.end))
+  match shift {
+    :insert(at, length) => (
+      if start >= at { start + length } else { start },
+      if end > at or (start == at and end == at) { end + length } else { end },
+    )
+  }
+}
+
+// Changes the times as `set` does. A refusal names the chapter, since the user didn't.
+fn move_chapter(edit chapter: Chapter, version: Version, start: Int, end: Int) {
+  if end < start {
+    fail Refusal.bad_edit("chapter {chapter.id} ends before it starts, so mend it with set first")
+  }
+
+  (some(new_start), some(new_end)) = (u32.of(start), u32.of(end)) else {
+    latest = Timestamp { ms: u32.max_value() }
+    fail Refusal.bad_edit("chapter {chapter.id} would pass {latest}, the latest that it can hold")
+  }
+
+  set_chapter(edit chapter, version, Changes { start: new_start, end: new_end })
+}
