@@ -65,6 +65,13 @@ spec fn loses_no_frame(before: [Chapter], after: [Chapter]) -> Bool {
 spec fn new_start(shift: Shift, start: Int) -> Int {
   match shift {
     :insert(at, length) => if start < at { start } else { start + length }
+    :cut(at, length) => if start < at {
+      start
+    } else if start <= at + length {
+      at
+    } else {
+      start - length
+    }
   }
 }
 
@@ -81,11 +88,24 @@ spec fn is_shifted(shift: Shift, was: Chapter, now: Chapter) -> Bool {
     and is_changed(Changes { start: now.start, end: now.end }, was, now)
 }
 
-// Every chapter was shifted, and there's no other.
+// The chapter has some length, and all of it is in the stretch that's cut.
+spec fn is_cut_out(shift: Shift, was: Chapter) -> Bool {
+  shift is :cut(at, length) and at <= was.start < was.end <= at + length
+}
+
+// Every chapter was shifted, unless it was cut out and had no frame to lose. There's no other.
 spec fn are_shifted(shift: Shift, before: [Chapter], after: [Chapter]) -> Bool {
-  after.size == before.size and every was in before {
-    any now in after { is_shifted(shift, was, now) }
-  }
+  (every was in before {
+    if is_cut_out(shift, was) {
+      was.subframes.unrecognized().is_empty()
+    } else {
+      any now in after { is_shifted(shift, was, now) }
+    }
+  })
+    and (every now in after {
+      any was in before { not is_cut_out(shift, was) and is_shifted(shift, was, now) }
+    })
+    and after.size == before.count(was => not is_cut_out(shift, was))
 }
 
 // The edit was made, and no other chapter was lost, changed or added.
@@ -119,7 +139,7 @@ spec fn has_nothing_left(was: Table, after: Outline) -> Bool {
 }
 
 spec fn may_go(wanted: Edit, was: Table, after: Outline) -> Bool {
-  wanted is :remove(_) | :import(_) and has_nothing_left(was, after)
+  wanted is :remove(_) | :import(_) | :shift(:cut(_, _)) and has_nothing_left(was, after)
 }
 
 spec fn are_tables_kept(wanted: Edit, before: [Table], after: Outline) -> Bool {

@@ -1,8 +1,10 @@
-// The edit that makes the chapters follow the show, after a stretch of audio was put in.
+// The edit that makes the chapters follow the show, after a stretch of audio was put in or cut.
 part of edits
 
 // Returns a line that says how many chapters were changed and removed.
 fn shift_chapters(edit outline: Outline, shift: Shift) -> Text {
+  removed = drop_chapters(edit outline.chapters, shift)
+
   var changed = 0
   for edit chapter in outline.chapters {
     (start, end) = shifted_times(shift, chapter)
@@ -12,7 +14,31 @@ fn shift_chapters(edit outline: Outline, shift: Shift) -> Text {
     }
   }
 
-  "{changed} changed, 0 removed"
+  unlist_removed(edit outline, removed)
+  "{changed} changed, {removed.size} removed"
+}
+
+// Drops the chapters that would lose all of their length, and returns their IDs. Fails if one has a
+// frame that would be lost.
+fn drop_chapters(edit chapters: List<Chapter>, shift: Shift) -> List<Id> {
+  for chapter in chapters {
+    if is_emptied(shift, chapter) and chapter.subframes.has_unrecognized() {
+      fail Refusal.bad_edit(
+        "the cut would drop chapter {chapter.id}, which holds a picture, a link or another "
+          + "unrecognized frame, so change its times or remove it first"
+      )
+    }
+  }
+
+  dropped =
+    chapters.filter_map(chapter => if is_emptied(shift, chapter) { chapter.id } else { none })
+  chapters.retain(chapter => not is_emptied(shift, chapter))
+  dropped
+}
+
+fn is_emptied(shift: Shift, chapter: Chapter) -> Bool {
+  (start, end) = shifted_times(shift, chapter)
+  chapter.start < chapter.end and start == end
 }
 
 // The chapter's start and end after the shift, which may be more than it can hold.
@@ -23,7 +49,12 @@ fn shifted_times(shift: Shift, chapter: Chapter) -> (Int, Int) {
       if start >= at { start + length } else { start },
       if end > at or (start == at and end == at) { end + length } else { end },
     )
+    :cut(at, length) => (after_cut(start, at, length), after_cut(end, at, length))
   }
+}
+
+fn after_cut(time: Int, at: Int, length: Int) -> Int {
+  if time <= at { time } else { max(time - length, at) }
 }
 
 // Changes the times as `set` does. A refusal names the chapter, since the user didn't.

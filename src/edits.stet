@@ -24,7 +24,7 @@ pub data Changes { start: u32? = none, end: u32? = none, title: Text? = none }
 pub data Notes { lines: List<Line>, toc: Id? = none }
 
 // What was done to the audio, in milliseconds.
-pub type Shift = insert(at: u32, length: u32)
+pub type Shift = insert(at: u32, length: u32) | cut(at: u32, length: u32)
 
 // Makes the edit, and returns a line that says what was done. Many players show chapters in the
 // order that they're stored, so whatever was in time order is kept so. An order that somebody

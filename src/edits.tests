@@ -281,8 +281,48 @@ test "an insert may reach the largest time, but not pass it" {
 
 test "a chapter that ends before it starts only stops a shift that would move it and leave it so" {
   stored = chap(4, "a", 20, 10)
-  expect shifted(stored, each(Shift.insert(21, 5), :insert(0, 0))).1 == stored
-  expect shifted(stored, each(Shift.insert(0, 5), :insert(20, 5))) fails :bad_edit(
+  expect shifted(stored, each(Shift.insert(21, 5), :insert(0, 0), :cut(20, 5))).1 == stored
+  expect shifted(stored, :cut(5, 15)) == ("1 changed, 0 removed", chap(4, "a", 5, 5))
+  expect shifted(stored, each(Shift.insert(0, 5), :insert(20, 5), :cut(15, 9))) fails :bad_edit(
     "chapter a ends before it starts, so mend it with set first"
+  )
+}
+
+test "a cut moves what comes after it, and a time within it goes to its start" {
+  (was, now) = each(
+    ((0, 10), (0, 10)),
+    ((9, 11), (9, 10)),
+    ((9, 15), (9, 10)),
+    ((9, 16), (9, 11)),
+    ((10, 16), (10, 11)),
+    ((14, 20), (10, 15)),
+    ((15, 16), (10, 11)),
+    ((16, 20), (11, 15)),
+    ((10, 10), (10, 10)),
+    ((12, 12), (10, 10)),
+    ((16, 16), (11, 11)),
+  )
+  expect shifted(chap(4, "a", was.0, was.1), :cut(10, 5))
+    == ("{if was == now { 0 } else { 1 }} changed, 0 removed", chap(4, "a", now.0, now.1))
+}
+
+test "a chapter that's left with no length goes, with its entries and a table that it empties" {
+  tables = ctoc(4, "toc", "a part a b") + ctoc(4, "part", "a", title(4, "Part"), flags: 1)
+  expect shifted(tables + two_chapters(), :cut(each(10, 5), 15)).0 == "1 changed, 1 removed"
+  expect shifted(tables + two_chapters(), :cut(10, 10)).1
+    == ctoc(4, "toc", "b") + chap(4, "b", 20, 30)
+}
+
+test "a cut may reach past the largest time" {
+  expect shifted(two_chapters(), :cut(15, 0xffff_ffff))
+    == ("1 changed, 1 removed", chap(4, "a", 10, 15))
+}
+
+test "a cut doesn't drop a chapter with an unrecognized frame" {
+  stored = chap(4, "a", 10, 20, picture(4))
+  expect shifted(stored, :cut(10, 9)).1 == chap(4, "a", 10, 11, picture(4))
+  expect shifted(stored, :cut(10, 10)) fails :bad_edit(
+    "the cut would drop chapter a, which holds a picture, a link or another unrecognized frame, "
+      + "so change its times or remove it first"
   )
 }

@@ -68,11 +68,11 @@ spec fn is_edited(
 }
 
 // Every picture, link and other unrecognized frame is still in its chapter or its table, unless
-// that's the chapter that `remove` named. An import can only drop a chapter that has none.
+// that's the chapter that `remove` named. An import or a cut can only drop a chapter that has none.
 spec fn keeps_nested_frames(wanted: Edit, before: Outline, after: Outline) -> Bool {
   (every was in before.chapters {
     wanted == :remove(was.id)
-      or (wanted is :import(_) and was.subframes.unrecognized().is_empty())
+      or (wanted is :import(_) | :shift(:cut(_, _)) and was.subframes.unrecognized().is_empty())
       or any now in after.chapters {
         now.id == was.id and now.subframes.unrecognized() == was.subframes.unrecognized()
       }

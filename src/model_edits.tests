@@ -176,7 +176,7 @@ fn imported(before: Episode, notes: Notes) -> Episode? {
   episode
 }
 
-// A shift is made here as a run of sets.
+// A shift is made here as a run of sets and removes.
 fn shifted(before: Episode, shift: Shift) -> Episode? {
   var episode = copy before
   for chapter in before.chapters {
@@ -190,9 +190,17 @@ fn shifted(before: Episode, shift: Shift) -> Episode? {
           if end > at { end += length }
         }
       }
+      :cut(at, length) => {
+        stop = Int(at) + length
+        if start > stop { start -= length } else if start >= at { start = at }
+        if end > stop { end -= length } else if end >= at { end = at }
+      }
     }
 
-    if (start, end) != chapter.times {
+    if chapter.times.0 < chapter.times.1 and start == end {
+      if chapter.nested.any(raw => raw.id != "TIT2") { return none }
+      episode = try removed(episode, chapter.id)
+    } else if (start, end) != chapter.times {
       changes = Changes { start: try u32.of(start), end: try u32.of(end) }
       episode = try changed(episode, chapter.id, changes)
     }
