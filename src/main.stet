@@ -31,6 +31,7 @@ type Command =
   // make the chapters match show notes, from a file or - for standard input
   | import(file: cli.File, notes: cli.FileOrDash, ImportOptions)
   | export(file: cli.File, ExportOptions)  // print the chapters as show notes
+  | shift(file: cli.File, ShiftOptions)    // move the chapters after a stretch was put in or cut
 
 data AddOptions {
   start: Timestamp,   // when it starts, such as 90, 1:30 or 1:02:03.450
@@ -57,6 +58,12 @@ data ExportOptions {
   plain: Bool,  // leave out ends and fractions of a second, for publishing
 }
 
+data ShiftOptions {
+  at: Timestamp,       // where the stretch starts, such as 90, 1:30 or 1:02:03.450
+  insert: Timestamp?,  // how much was put in there
+  cut: Timestamp?,     // how much was cut from there on
+} where (insert is none) != (cut is none), "shift needs exactly one of --insert and --cut"
+
 type Title = Text where is_title(it), "has to be one line of UTF-8 with no control characters"
 
 Command is cli.Cli
@@ -70,6 +77,10 @@ SetOptions is cli.Cli { start as "--start TIME", end as "--end TIME" }
 ImportOptions is cli.Cli { end as "--end TIME", toc as "--table ID" }
 
 ExportOptions is cli.Cli
+
+ShiftOptions is cli.Cli {
+  at as "--at TIME", insert as "--insert LENGTH", cut as "--cut LENGTH"
+}
 
 // An argument's invalid bytes arrive as escapes, which mustn't end up in the tag.
 fn is_title(text: Str) -> Bool {
@@ -152,6 +163,15 @@ fn run(command: Command) {
       edit_file(file.path(), :import(edits.Notes { lines, toc: options.toc }))
     }
     :export(file, options) => export(file.path(), options.plain)
+    :shift(file, options) => {
+      shift: edits.Shift = match (options.insert, options.cut) {
+        (some(length), _) => :insert(options.at.ms, length.ms)
+        (_, some(length)) => :cut(options.at.ms, length.ms)
+        else => panic("the options hold one of the two")
+      }
+
+      edit_file(file.path(), :shift(shift))
+    }
   }
 }
 

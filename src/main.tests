@@ -184,6 +184,8 @@ table Use | arguments: Str {
   set     | "set ep.mp3 ch1 --title Hello"
   remove  | "remove ep.mp3 ch2"
   import  | "import ep.mp3 new.txt"
+  insert  | "shift ep.mp3 --at 20 --insert 5"
+  cut     | "shift ep.mp3 --at 0 --cut 1:10"
   list    | "list ep.mp3"
   export  | "export ep.mp3"
 }
@@ -195,6 +197,8 @@ fn Use.expected(self, file: [u8]) -> List<u8>? {
     :set => :set(try Id.read("ch1"), edits.Changes { title: "Hello" })
     :remove => :remove(try Id.read("ch2"))
     :import => :import(edits.Notes { lines: show_notes.parse(new_notes, none) })
+    :insert => :shift(:insert(20_000, 5000))
+    :cut => :shift(:cut(0, 70_000))
     :list | :export => return if file.starts_with("ID3") and model.parse(file) is none {
       none
     } else {
@@ -212,7 +216,8 @@ test "two commands at once act as if one ran after the other" (first: Use, secon
 
 test "whatever fails, the file is the old one or the new one" with scenarios {
   set_time_limit(120s)
-  arguments = each("set ep.mp3 ch1 --title {"x".repeat(99)}", "import ep.mp3 new.txt")
+  arguments =
+    each("set ep.mp3 ch1 --title {"x".repeat(99)}", "import ep.mp3 new.txt", Use.cut.arguments)
   with_episode(episode(3), () => check_all_or_nothing(arguments))
 }
 
@@ -541,6 +546,100 @@ test "notes that can't be read exit with 3" with scenarios {
     expect run_command("import ep.mp3 x")
       == CommandResult { exit_code: 3, stderr: "chapters: \"x\": no such file or folder\n" }
     expect read_file_bytes("ep.mp3") == episode(3)
+  })
+}
+
+// ## Shifts
+
+// Expects that the shift prints `report`, and leaves the audio as it was.
+fn expect_shift(options: Str, report: Str) {
+  expect run_command("shift ep.mp3 {options}") == CommandResult { stdout: "{report}\n" }
+  expect read_file_bytes("ep.mp3") is some(after) and after.ends_with("the audio")
+}
+
+test "an insert lengthens the chapter that spans it, or leaves a gap between two" with scenarios {
+  body = concat([
+    ctoc(3, "toc", "a b c"),
+    chap(3, "a", 0, 10_000, title(3, "Intro"), offsets: (0, 0)),
+    chap(3, "b", 10_000, 20_000, title(3, "Talk"), offsets: (0, 0)),
+    chap(3, "c", 20_000, 30_000, title(3, "Outro"), offsets: (0, 0)),
+  ])
+  with_episode(concat([tag(3, body), "the audio"]), () => {
+    expect_shift("--at 15 --insert 30", "2 changed, 0 removed")
+    expect run_command("export ep.mp3")
+      == CommandResult { stdout: "0:00 Intro\n0:10 Talk\n0:50-1:00 Outro\n" }
+    expect_shift("--at 0:10 --insert 2.5", "2 changed, 0 removed")
+    expect run_command("export ep.mp3")
+      == CommandResult { stdout: "0:00-0:10 Intro\n0:12.500 Talk\n0:52.500-1:02.500 Outro\n" }
+  })
+}
+
+test "a cut shortens, drops and moves chapters, and a bad shift leaves them alone" with scenarios {
+  body = concat([
+    ctoc(4, "toc", "a b c d"),
+    chap(4, "a", 0, 10_000, title(4, "Intro"), offsets: (0, 0)),
+    chap(4, "b", 10_000, 20_000, title(4, "Ad"), offsets: (0, 0)),
+    chap(4, "c", 20_000, 70_000, title(4, "Talk"), offsets: (0, 0)),
+    chap(4, "d", 70_000, 72_000, title(4, "Outro"), offsets: (0, 0)),
+  ])
+  expected = """
+    ID3v2.4 tag with 3 chapters
+
+    CHAPTER  START         END           TITLE
+    a        00:00:00.000  00:00:08.000  Intro
+    c        00:00:08.000  00:00:56.000  Talk
+    d        00:00:56.000  00:00:58.000  Outro
+
+    TABLE  KIND                TITLE  ENTRIES
+    toc    top-level, ordered         a c d
+
+    """
+  with_episode(concat([tag(4, body), "the audio"]), () => {
+    expect_shift("--at 8 --cut 14", "3 changed, 1 removed")
+    expect run_command("list ep.mp3") == CommandResult { stdout: expected }
+
+    after = read_file_bytes("ep.mp3")
+    for (options, exit_code) in [
+      ("--at 0 --insert 1193:02:00", 1),
+      ("--at 0 --insert 5 --cut 5", 2),
+      ("--at 0", 2),
+      ("--cut 5", 2),
+      ("--at 0 --cut -5", 2),
+      ("--at 0 --insert 1193:02:47.296", 2),
+    ] {
+      ran = run_command("shift ep.mp3 {options}")
+      expect (options, ran.exit_code, ran.stdout) == (options, exit_code, "")
+      expect read_file_bytes("ep.mp3") == after
+    }
+  })
+}
+
+test "a shift of no length, or of no chapters, leaves every byte in place" with scenarios {
+  (file, length) = each((episode(3), 0), (tag(4, ctoc(4, "toc", "")) + audio(), 5), (audio(), 5))
+  with_episode(file, () => {
+    expect run_command("shift ep.mp3 --at 0 {each("--insert", "--cut")} {length}")
+      == CommandResult { stdout: "0 changed, 0 removed\n" }
+    expect read_file_bytes("ep.mp3") == file
+  })
+}
+
+test "a shift refuses a file with no tag that isn't MP3 or AAC" with scenarios {
+  with_episode("RIFF and so on", () => {
+    expect run_command("shift ep.mp3 --at 0 --cut 5") == refused(
+      "can't be rewritten safely: the file starts with neither an ID3v2 tag nor MP3 or AAC audio"
+    )
+  })
+}
+
+test "a cut that would lose a picture is refused until its chapter is removed" with scenarios {
+  with_episode(episode(4), () => {
+    ran = run_command("shift ep.mp3 --at 1:00 --cut 1:00:00")
+    expect (ran.exit_code, ran.stdout) == (1, "") and ran.stderr.contains("chapter ch2")
+    expect read_file_bytes("ep.mp3") == episode(4)
+
+    expect run_command("remove ep.mp3 ch2").exit_code == 0
+    expect run_command("shift ep.mp3 --at 1:00 --cut 1:00:00")
+      == CommandResult { stdout: "1 changed, 0 removed\n" }
   })
 }
 
