@@ -1,6 +1,6 @@
 // Runs of edits on drawn files, in which all of the format's features can meet.
 import random { Rng }
-import ./edits { Changes, Edit, NewChapter, Notes }
+import ./edits { Changes, Edit, NewChapter, Notes, Shift }
 import ./episodes
 import ./ids { Id }
 import ./model { Episode, Raw }
@@ -256,4 +256,98 @@ test "importing any good file's export leaves it byte for byte as it was" (seed:
     expect episodes.apply(file, :import(Notes { lines }))
       == episodes.Edited { file, report: "0 added, 0 changed, 0 removed" }
   }
+}
+
+// ## Shifts
+
+fn drawn_shift(edit rng: Rng) -> Shift {
+  (at, length) = (u32(rng.below(8)), u32(rng.below(6)))
+  if rng.below(2) == 0 { :insert(at, length) } else { :cut(at, length) }
+}
+
+test "any run of shifts on any good file matches the model, byte for byte" (seed: u64) {
+  set_time_limit(120s)
+  var rng = random.new(seed), changes = 0
+  for _ in 0..40 {
+    var file = drawn_file(edit rng)
+    for _ in 0..4 {
+      // Some stretches take times to the largest, or just past it.
+      (at, long) = (u32(rng.below(8)), u32(0xffff_ffff - rng.below(10)))
+      wanted: Edit = :shift(match rng.below(8) {
+        0 => :insert(at, long)
+        1 => :cut(at, long)
+        else => drawn_shift(edit rng)
+      })
+
+      after = some(episodes.apply(file, wanted).file) catch _ { none }
+      expect (wanted, after) == (wanted, model_edits.edited(file, wanted))
+      if after is some(next) and next != file {
+        changes += 1
+        file = next
+      }
+    }
+  }
+
+  expect changes >= 10
+}
+
+// Edits a show as an audio editor would. Its milliseconds are numbered, and new ones are none.
+fn spliced(take show: List<Int?>, shift: Shift) -> List<Int?> {
+  match shift {
+    :insert(at, length) => for _ in 0..length { show.insert(at, none) }
+    :cut(at, length) => show.remove_range(at, at + length)
+  }
+
+  show
+}
+
+// The numbered milliseconds that a player would play for these times.
+fn played(show: [Int?], times: (Int, Int)) -> List<Int> {
+  if times.1 < times.0 { [] } else { show[times.0..times.1].filter_map(ms => ms) }
+}
+
+// This works out no new time, so it would notice a mistake that the model's shift shared.
+test "after a shift, each chapter plays what's left of its audio, and the counts are right" (
+  seed: u64,
+) {
+  set_time_limit(120s)
+  var rng = random.new(seed), accepted = 0
+  for _ in 0..100 {
+    (file, shift) = (drawn_file(edit rng), drawn_shift(edit rng))
+    edited = episodes.apply(file, :shift(shift)) catch _ { continue }
+    accepted += 1
+
+    (before, after) = (parsed(file), parsed(edited.file))
+    old_show = List.filled_by(20, ms => some(Int(ms)))
+    new_show = spliced(old_show, shift)
+    for chapter in before.chapters {
+      times = after.chapters.first_where(other => other.id == chapter.id)?.times else (0, 0)
+      expect played(new_show, times)
+        == played(old_show, chapter.times).filter(ms => new_show.has(ms))
+    }
+
+    expect unrecognized(after) == unrecognized(before)
+    expect after.others == before.others and after.audio == before.audio
+
+    (was, now) = (headings(before), headings(after))
+    changed = now.count((id, heading) => was.get(id) != heading)
+    expect edited.report == "{changed} changed, {was.size - now.size} removed"
+  }
+
+  expect accepted >= 10
+}
+
+test "a stretch that was inserted can be cut, which gives every chapter its old times" (seed: u64) {
+  set_time_limit(120s)
+  var rng = random.new(seed), changes = 0
+  for _ in 0..100 {
+    (file, at, length) = (drawn_file(edit rng), u32(rng.below(8)), u32(1 + rng.below(5)))
+    inserted = episodes.apply(file, :shift(:insert(at, length))) catch _ { continue }
+    if inserted.file != file { changes += 1 }
+
+    cut = episodes.apply(inserted.file, :shift(:cut(at, length)))
+    expect headings(parsed(cut.file)) == headings(parsed(file)) and cut.report == inserted.report
+  }
+
+  expect changes >= 5
 }
