@@ -17,6 +17,7 @@ COMMANDS = [
     ["export"],
     ["import", "kept.txt"],
     ["import", "cut.txt"],
+    ["shift", "--at", "0", "--insert", "1"],
 ]
 
 

@@ -51,6 +51,17 @@ assert run("import", "-", notes=exported) == "0 added, 0 changed, 0 removed\n"
 assert "255 entries" in run("import", "-", exit_code=1, notes="2:00-3:00 New\n" * 1_000_000)
 assert EPISODE.read_bytes() == original
 
+everything = f"{CHAPTERS + 1} changed, 0 removed\n"
+assert run("shift", "--at", "0", "--insert", "1:00:00") == everything
+assert run("shift", "--at", "0", "--cut", "1:00:00") == everything
+assert EPISODE.read_bytes() == original
+
+# Every table goes with t0, and only the last chapter is left.
+assert run("shift", "--at", "0", "--cut", "1:39.999") == f"1 changed, {CHAPTERS} removed\n"
+last = chapter(b"c%d" % (CHAPTERS - 1), 0)
+assert EPISODE.read_bytes() == header + (picture + last).ljust(MAX_SIZE, b"\0") + AUDIO
+EPISODE.write_bytes(original)
+
 run("remove", "t0")
 assert EPISODE.read_bytes() == header + (picture + chapters).ljust(MAX_SIZE, b"\0") + AUDIO
 

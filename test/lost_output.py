@@ -97,6 +97,7 @@ for name, loses_errors in itertools.product(["a", LONG_ID], [False, True]):
         (tagged, ["set", name, "--end", "1"], 0),  # This changes nothing.
         (tagged, ["remove", name], 0),
         (tagged, ["import", "notes.txt"], 0),
+        (tagged, ["shift", "--at", "0", "--insert", "1"], 0),
         (tagged, add, 1),
     ]:
         _, edited = run(file, command)
