@@ -98,3 +98,58 @@ proof fn no_nested_frame_is_lost(
     keeps_nested_frames(wanted, before, after)
   }
 }
+
+// ## Shifts
+
+spec fn covers(chapter: Chapter, ms: Int) -> Bool { chapter.start <= ms < chapter.end }
+
+// When a millisecond of the old show plays in the new one, or none if it was cut.
+spec fn plays_at(shift: Shift, ms: Int) -> Int? {
+  match shift {
+    :insert(at, length) if ms >= at => ms + length
+    :cut(at, length) if ms >= at + length => ms - length
+    :cut(at, _) if ms >= at => none
+    else => ms
+  }
+}
+
+// Of what's left of the old show, `now` covers just what `was` did.
+spec fn covers_the_same(shift: Shift, was: Chapter, now: Chapter) -> Bool {
+  every ms: Int {
+    if plays_at(shift, ms) is some(moved) { covers(now, moved) == covers(was, ms) }
+  }
+}
+
+// Each chapter covers the same part of the show as before, and only goes if all of that was cut.
+pub proof fn shift_follows_the_show(
+  shift: Shift,
+  before: Outline,
+  after: Outline,
+  old_start: Int,
+  new_start: Int,
+) {
+  require is_edited(:shift(shift), before, after, old_start, new_start)
+  claim every was in before.chapters {
+    (any now in after.chapters { now.id == was.id and covers_the_same(shift, was, now) })
+      or (was.start < was.end and every ms in was.start..was.end { plays_at(shift, ms) is none })
+  }
+}
+
+// Cutting the stretch that was inserted gives every chapter its old times. `reread` is what the cut
+// finds in the file, by `reads_back`.
+pub proof fn cut_undoes_insert(
+  at: u32,
+  length: u32,
+  before: Outline,
+  inserted: Outline,
+  reread: Outline,
+  after: Outline,
+  starts: (Int, Int, Int),
+) {
+  require is_edited(:shift(:insert(at, length)), before, inserted, starts.0, starts.1)
+  require reread.matches(inserted)
+  require is_edited(:shift(:cut(at, length)), reread, after, starts.1, starts.2)
+  claim every was in before.chapters {
+    any now in after.chapters { (now.id, now.start, now.end) == (was.id, was.start, was.end) }
+  }
+}

@@ -2,8 +2,8 @@
 // sees only the outline, so it has no way to touch the audio or the tag's other frames.
 part episode_rules
 
-import ./edits { Edit }
-import ./elements { Table, no_offset }
+import ./edits { Edit, Shift }
+import ./elements { Chapter, Table, no_offset }
 import ./frames { Frame }
 import ./leading_tags
 import ./links
