@@ -59,6 +59,24 @@ unrecognized frame. Give that chapter a line, or `remove` it first.
 `export` prints the chapters as notes that can be edited and imported again. `--plain`, for
 publishing, leaves out ends and cuts off fractions of a second. NOTES.md has the exact rules.
 
+## Shifting chapters
+
+    chapters shift episode.mp3 --at 20:00 --insert 30
+    chapters shift episode.mp3 --at 5:00 --cut 1:12.5
+
+After you put a stretch into the audio or cut one out, `shift` makes the chapters follow in one
+edit, and prints a line such as `2 changed, 1 removed`. It doesn't touch the audio. Give `--at` and
+exactly one of the other two, each written as a time.
+
+With `--insert`, chapters that start at that time or later move, one that spans it grows, and one
+that ends just there stays as it is. A chapter with no length moves whole. With `--cut`, times after
+the stretch get earlier, and times within it go to its start. A chapter that loses all of its length
+is dropped, along with its entries in the tables.
+
+A shift is refused if it would drop a chapter that holds a picture, a link or another unrecognized
+frame, so change that chapter's times or `remove` it first. It's also refused if a time would pass
+1193:02:47.295, or if a chapter that it moves would still end before it starts.
+
 ## What's left out
 
 | | `list` and `export` | Edits |
@@ -93,20 +111,26 @@ on `apply` in src/episodes.stet.
 - The new tag has the same version, and its frames, chapters and tables can all be read again.
 - Its unrecognized top-level frames are the same ones, byte for byte and in order.
 - So are the pictures, links and other unrecognized frames in each chapter and table, except in a
-  chapter that you named to `remove`. An import loses none.
+  chapter that you named to `remove`. An import or a shift loses none.
 - A chapter that you add or set has the times that you gave, and a title that you gave is its only
   one. It keeps what you didn't ask about, except the byte offset of a time that changed. No edit
   makes one end before it starts. A chapter that you remove is gone.
 - An import leaves one chapter for each line that was read, with that line's times and title, and no
   others. Each is new or is an old one changed as by `set`, and an old title that counts as equal
   stays as it's stored. Reading the lines, and tidying a title to compare it, are only tested.
+- A shift gives each chapter the times that are described above, as by `set`. It drops just those
+  that had some length and lay wholly in the cut, and adds none.
 - No other chapter is lost, added or changed, except that byte offsets move just as far as the audio.
 - A table keeps its flags, its title unless you set that, and its entries for whatever is still in
-  the tag. Only `remove` and `import` drop a table, and only if nothing that it listed is left. A
-  new chapter is listed in a table, which is yours if you named one.
+  the tag. Only `remove`, `import` and a cut drop a table, and only if nothing that it listed is
+  left. A new chapter is listed in a table, which is yours if you named one.
 
 These are proved too:
 
+- After a shift, each chapter covers the same milliseconds of the old show as before, apart from
+  those that were cut. It's only dropped if they all were.
+- If an insert and then a cut of the same stretch both succeed, every chapter has its old times
+  back, though not the byte offset of a time that moved. That the cut succeeds is only tested.
 - Frame sizes, nested ones included, are read and written as ordinary integers in 2.3 and with seven
   bits per byte in 2.4, and the tag's size with seven bits in both. Reading a tag or a row of nested
   frames skips nothing but zeros and the extended header. For a tag that's unsynchronised, these
@@ -133,7 +157,8 @@ These are proved too:
   are allowed.
 - That importing what `export` printed leaves the file byte for byte as it was.
 - Reading show notes, which chapter each line takes over, which IDs are chosen, and the counts that
-  `import` prints.
+  `import` and `shift` print.
+- That a shift of no length, or of no chapters, leaves the file byte for byte as it was.
 - That other damage is noticed, such as an extended header or a title whose size takes in a frame.
   No checksum is checked, so damage that leaves a tag well formed isn't noticed, such as a changed
   time, or a picture whose size takes in exactly the frames after it.
