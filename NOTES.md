@@ -7,8 +7,8 @@
   a chapter that I `remove`. So that cut is refused, as an import would be, and names the chapter.
 - **Should a shift move a chapter that already ends before it starts?** Times change as by `set`,
   which won't give it new times that are still backward. So the shift is refused until it's mended.
-- **Is a file with no tag that isn't MP3 or AAC "a file with no chapters" to `shift`?** It's refused,
-  as by every edit, since an M4A or a WAV may have chapters that this program can't see.
+- **Is a file with no tag that isn't MP3 or AAC "a file with no chapters" to `shift`?** It's
+  refused, as by every edit, since an M4A or a WAV may have chapters that this program can't see.
 
 ## Rules that must always hold
 
@@ -117,14 +117,14 @@
 
 ### Shifts
 
-- `--insert` makes every start at or after TIME, and every end after TIME, later by LENGTH. A chapter
-  with no length moves whole. It's refused if a time would pass 1193:02:47.295.
+- `--insert` makes every start at or after TIME, and every end after TIME, later by LENGTH. A
+  chapter with no length moves whole. It's refused if a time would pass 1193:02:47.295.
 - `--cut` makes every time after the stretch earlier by LENGTH, and every time within it TIME. The
   stretch may reach past the largest time.
 - A cut drops a chapter that had some length and is left with none, as by `remove`. One that had no
   length, or ended before it started, stays.
 - Times change as by `set`. A chapter counts as changed if it stays and its start or end moved.
 - A chapter that ends before it starts only stops a shift that would move it and leave it so.
-- A shift that changes nothing gives a file no tag, and still refuses a tag that no command can read.
+- A shift never adds a tag. Even with a LENGTH of zero, it refuses a tag that no command can read.
 - A refusal for a chapter names the first in stored order. One that would lose a frame comes ahead
   of one whose times can't be moved.
