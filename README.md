@@ -102,8 +102,9 @@ most 255 entries, which is the format's limit.
 
 ## What's proved
 
-These hold for every edit that succeeds, from the old file's bytes to the new file's. The claims are
-on `apply` in src/episodes.stet.
+These hold for the new file's bytes after every edit that succeeds. The claims are on `apply` in
+src/episodes.stet. They share one gap: reading the old tag is proved, and so is the edit, but that
+the edit is handed all of the chapters and tables that were read is only tested.
 
 - The bytes after the tag are the same, and the new header says just where they start.
 - No following tag has a chapter or a table, and each one's frames can be read. For one that's
@@ -116,19 +117,20 @@ on `apply` in src/episodes.stet.
   one. It keeps what you didn't ask about, except the byte offset of a time that changed. No edit
   makes one end before it starts. A chapter that you remove is gone.
 - An import leaves one chapter for each line that was read, with that line's times and title, and no
-  others. Each is new or is an old one changed as by `set`, and an old title that counts as equal
-  stays as it's stored. Reading the lines, and tidying a title to compare it, are only tested.
-- A shift gives each chapter the times that are described above, as by `set`. It drops just those
-  that had some length and lay wholly in the cut, and adds none.
-- No other chapter is lost, added or changed, except that byte offsets move just as far as the audio.
+  others. Each is new, or is an old one changed as by `set`. An old title stays as it's stored if it
+  matches the line's. Which titles match is only tested.
+- A shift gives each chapter the times that "Shifting chapters" describes, as by `set`. It drops
+  just those that had some length and lay wholly in the cut, and adds none.
+- No other chapter is lost, added or changed, except that byte offsets into the audio move with it
+  when the tag changes size.
 - A table keeps its flags, its title unless you set that, and its entries for whatever is still in
   the tag. Only `remove`, `import` and a cut drop a table, and only if nothing that it listed is
   left. A new chapter is listed in a table, which is yours if you named one.
 
 These are proved too:
 
-- After a shift, each chapter covers the same milliseconds of the old show as before, apart from
-  those that were cut. It's only dropped if they all were.
+- After a shift, each chapter covers the same part of the show as before, apart from what was put in
+  or cut. A chapter is only dropped if all of it was cut.
 - If an insert and then a cut of the same stretch both succeed, every chapter has its old times
   back, though not the byte offset of a time that moved. That the cut succeeds is only tested.
 - Frame sizes, nested ones included, are read and written as ordinary integers in 2.3 and with seven
@@ -139,9 +141,11 @@ These are proved too:
   unless that frame's ID is the marker of another format, such as RIFF. That `list` reads far enough
   to see it is only tested.
 - `list` and `export` write no file. An edit writes only through the library's atomic update.
-- Once that update has succeeded, the program chooses 0 as its exit code, even if the report can't
-  be printed. That the lost report doesn't then override that code is only tested.
-- In this program's own code, no input can put an index out of range or overflow a size or a time.
+- Once an edit is saved, the program chooses 0 as its exit code. That it really exits with 0 when its
+  report can't be printed is only tested. An edit that's interrupted, as by Ctrl-C, may have been
+  saved all the same, so look before you repeat it.
+- In this program's own code, no input can overflow a size or a time, or read past the end of the
+  data. That it never crashes on one of its own internal checks is only tested.
 
 ## What's checked on every call
 
