@@ -61,3 +61,57 @@ and `stet prove` passed with each. The committed code has neither.
   that `tags.read` found. When it was made to drop a lone CHAP frame, `add` lost that chapter.
 - "No input can put an index out of range" leaves out lookups that end in an explicit panic, such
   as `rows.get(at)` in src/listing.stet, which was changed to `at + 1`.
+
+## 2027-01-06, at 69f965f
+
+**No bug found.** This review looked where the one above didn't.
+
+### What was tried
+
+All of it ran through the built program. No player or other tagger was at hand to compare with.
+
+- 18,500 runs of `add`, `set` and `remove` on 4,000 drawn files, checked by a separate reader. They
+  mixed extended headers, unsynchronised tags, frames that were grouped, unsynchronised or had a
+  data length, and all four encodings. Then 12,000 tags with several bytes changed, added or lost.
+- Every character that a title allows, through `set` and `import`, in both versions. `--title`
+  refused only the last batch, of private-use characters above U+10D120.
+- Five kinds of error, and a kill, at each of a shift's 63 file calls. The file was always the old
+  one or the new one, it was the new one after every exit with 0, and the next edit worked.
+- A 4.4 GB episode (9 s to edit, with the same audio), too little memory, and a limit on file size.
+- Tables nested 300,000 deep, 4,000 tables of 254 entries, a million titles in one chapter, a 20 MB
+  title, and 254 MB of pictures. No command took more than 2 s.
+- Notes from a named pipe, from partly read input, and from a writer that paused for 130 s. Pipes and
+  folders as the episode, titles that look like options, and a file's mode and attributes.
+
+### For the owner to decide
+
+Each of these was seen, and could hurt a user, but is documented or could fairly be wanted. The
+likeliest come first.
+
+1. **An import can give a sponsor's link to the chapter after the ad.** Take "Intro" at 0:00,
+   "Sponsor" at 0:20 with a link, and "Talk" at 0:30. Cut the ad from the audio, and import
+   `0:00 Intro` and `0:20-1:00 Interview`. It isn't refused for the link. "Talk" is removed, and
+   "Interview" takes over the ad by its start. Unlike case 3 above, no title is repeated.
+2. **Chapters that no table lists are treated like the rest.** Take a table of "Intro" at 0:00 and
+   "Talk" at 0:20, and an unlisted, untitled chapter at 0:05 that only shows a link. `export --plain`
+   publishes a bare `0:05`. Importing `0:00-0:20 Intro`, `0:05-0:08 Photo` and `0:20-1:00` moves the
+   link to 0:20, and leaves the table with nothing from there on.
+3. **Editing a file that's still being written loses the rest of its audio.** A writer wrote 1,205
+   bytes and paused, as a download might. `shift` exited with 0. The writer then added 1 MB with no
+   error, but the episode stayed at 1,205 bytes. README.md only warns of hard links.
+4. **Windows punctuation drops out of exported titles.** In a Latin-1 title, "It’s" with the byte
+   0x92 is exported as `It s`, and the dash 0x96 becomes a space too.
+5. **Notes whose lines end in U+2028 are read as one line.** With `--end`, `0:00 Intro`, `0:10 Ad`
+   and `0:20 Talk`, joined by that line separator, become one chapter with it all as its title. The
+   file's other two chapters are removed, and only the counts show it.
+6. **`add` can leave nested tables out of time order.** If part 1 lists chapters at 0:00 and 0:10, a
+   new one at 0:05 goes after part 1 in the top-level table, so the tables read 0:00, 0:10, 0:05.
+7. **A shift that exits with 3 may have been made.** README.md says so for a disk that fails as the
+   new file takes its place. It also happens if opening the folder fails once, before anything is
+   written. The message is just "the system reported an error", and a retry would shift twice.
+8. **A 2.4 tag with a 2.3 size isn't always refused.** If its last frame is a PRIV of 256 bytes, sized
+   `00 00 01 00`, whose second half is zeros, those pass for padding. `set` exits with 0 and writes
+   the chapter over them. The same bytes are a well-formed 2.4 tag, so nothing could tell.
+9. **An edit that's killed or runs out of memory leaves a hidden file** beside the episode, such as
+   `.e.mp3.9f9eaad1f3956a94.saving~`, until that episode's next edit. Running out of memory exits
+   with 102, which README.md doesn't list. The episode is unharmed.
