@@ -2,13 +2,7 @@
 
 ## Open questions about the spec
 
-- **May a cut drop a chapter that holds a picture, a link or another unrecognized frame?** The
-  ticket drops every chapter that's left with no length, but rule 2 only lets such a frame go with
-  a chapter that I `remove`. So that cut is refused, as an import would be, and names the chapter.
-- **Should a shift move a chapter that already ends before it starts?** Times change as by `set`,
-  which won't give it new times that are still backward. So the shift is refused until it's mended.
-- **Is a file with no tag that isn't MP3 or AAC "a file with no chapters" to `shift`?** It's
-  refused, as by every edit, since an M4A or a WAV may have chapters that this program can't see.
+None.
 
 ## Rules that must always hold
 
@@ -125,6 +119,7 @@
   length, or ended before it started, stays.
 - Times change as by `set`. A chapter counts as changed if it stays and its start or end moved.
 - A chapter that ends before it starts only stops a shift that would move it and leave it so.
-- A shift never adds a tag. Even with a LENGTH of zero, it refuses a tag that no command can read.
+- A shift never adds a tag. Even with a LENGTH of zero, it refuses a tag that no command can read,
+  and a file with no tag that isn't MP3 or AAC, which may have chapters that this program can't see.
 - A refusal for a chapter names the first in stored order. One that would lose a frame comes ahead
   of one whose times can't be moved.
