@@ -509,6 +509,45 @@ test "notes on standard input add, change and remove chapters, or are refused" w
   })
 }
 
+// Expects that the import is refused for the chapter `id`, and leaves the file alone.
+fn expect_import_refused(notes: Str, id: Str) {
+  before = read_file_bytes("ep.mp3")
+  ran = run_command("import ep.mp3 -", notes)
+  expect (ran.exit_code, ran.stdout) == (1, "") and read_file_bytes("ep.mp3") == before
+  expect ran.stderr.contains("chapter {id},") and ran.stderr.contains("set or remove it first")
+}
+
+test "a line that only shares its start with a chapter doesn't get its link" with scenarios {
+  body = concat([
+    ctoc(3, "toc", "intro promo talk"),
+    chap(3, "intro", 0, 20_000, title(3, "Intro"), offsets: (0, 0)),
+    chap(3, "promo", 20_000, 30_000, title(3, "Sponsor") + link(), offsets: (0, 0)),
+    chap(3, "talk", 30_000, 70_000, title(3, "Talk"), offsets: (0, 0)),
+  ])
+  with_episode(concat([tag(3, body), "the audio"]), () => {
+    expect_import_refused("0:00 Intro\n0:20-1:00 Interview\n", "promo")
+  })
+}
+
+test "a repeated title only carries a link if each of its chapters has a line" with scenarios {
+  body = concat([
+    ctoc(3, "toc", "intro ad1 talk ad2"),
+    chap(3, "intro", 0, 10_000, title(3, "Intro") + link(), offsets: (0, 0)),
+    chap(3, "ad1", 10_000, 20_000, title(3, "Ad") + link(), offsets: (0, 0)),
+    chap(3, "talk", 20_000, 30_000, title(3, "Talk"), offsets: (0, 0)),
+    chap(3, "ad2", 30_000, 70_000, title(3, "Ad"), offsets: (0, 0)),
+  ])
+  with_episode(concat([tag(3, body), "the audio"]), () => {
+    expect_import_refused("0:00 Intro\n0:10 Talk\n0:20-1:00 Ad\n", "ad1")
+
+    expect run_command("import ep.mp3 -", "0:00-0:10 Welcome\n0:15 Ad\n0:25 Talk\n0:35-1:15 Ad\n")
+      == CommandResult { stdout: "0 added, 4 changed, 0 removed\n" }
+    after = read_file_bytes("ep.mp3") else panic("the file is still there")
+    expect after.contains(chap(3, "ad1", 15_000, 25_000, title(3, "Ad") + link()))
+    expect after.ends_with("the audio")
+  })
+}
+
 test "importing an export changes nothing, however odd the chapters are" with scenarios {
   body = concat([
     chap(3, "z", 30_000, 20_000, title(3, "- aside"), offsets: (0, 0)),
