@@ -42,15 +42,29 @@ spec fn is_taken_over(line: Line, was: Chapter, now: Chapter) -> Bool {
   is_changed(Changes { start: line.start, end: line.end, title }, was, now)
 }
 
+// A chapter with an unrecognized frame, such as a link, only goes to a line that plainly means it.
+spec fn may_take_over(line: Line, was: Chapter, lines: [Line], before: [Chapter]) -> Bool {
+  title = show_notes.tidied(was.subframes.title)
+  was.subframes.unrecognized().is_empty()
+    or (line.start == was.start and line.title == title)
+    or (line.start == was.start and line.end == was.end)
+    or (line.title == title
+      and not title.is_empty()
+      and lines.count(other => other.title == title)
+        == before.count(other => show_notes.tidied(other.subframes.title) == title))
+}
+
 // The chapter has the line's times and title, whether it's new or an old one.
-spec fn is_from_line(line: Line, before: [Chapter], now: Chapter) -> Bool {
-  (is_new(line, now) and every was in before { was.id != now.id })
-    or any was in before { is_taken_over(line, was, now) }
+spec fn is_from_line(line: Line, lines: [Line], before: [Chapter], now: Chapter) -> Bool {
+  (is_new(line, now) and every was in before { was.id != now.id }) or any was in before {
+    is_taken_over(line, was, now) and may_take_over(line, was, lines, before)
+  }
 }
 
 // There's one chapter for each line, in the lines' order, and no other.
 spec fn are_from_lines(lines: [Line], before: [Chapter], made: [Chapter]) -> Bool {
-  made.size == lines.size and every at, line in lines { is_from_line(line, before, made[at]) }
+  made.size == lines.size
+    and every at, line in lines { is_from_line(line, lines, before, made[at]) }
 }
 
 // Every picture, link and other unrecognized frame is still in its chapter.

@@ -4,6 +4,7 @@ import ./edits { Changes, Edit, NewChapter, Notes, Shift }
 import ./ids { Id }
 import ./model { Element, Episode, Raw }
 import ./samples { frame, number, tag, zeros }
+import ./show_notes { Line }
 
 const no_offset = 0xffff_ffff
 
@@ -130,6 +131,16 @@ pub fn exported_title(major: Int, chapter: Element) -> Text {
   chars.map(char => "{char}").join("")
 }
 
+fn is_sure(line: Line, chapter: Element, notes: Notes, before: Episode) -> Bool {
+  if chapter.times == (Int(line.start), Int(line.end)) { return true }
+  if exported_title(before.major, chapter) != line.title { return false }
+  if chapter.times.0 == line.start { return true }
+
+  in_notes = notes.lines.filter(other => other.title == line.title)
+  in_tag = before.chapters.filter(other => exported_title(before.major, other) == line.title)
+  line.title != "" and in_notes.size == in_tag.size
+}
+
 // An import is made here as a run of sets, then of adds, and then of removes.
 fn imported(before: Episode, notes: Notes) -> Episode? {
   var left = before.chapters.sorted_by(chapter => chapter.times.0), lines = copy notes.lines
@@ -143,6 +154,11 @@ fn imported(before: Episode, notes: Notes) -> Episode? {
 
       if found is some(index) {
         chapter = left.remove(index)
+        if chapter.nested.any(raw => raw.id != "TIT2")
+            and not is_sure(line, chapter, notes, before) {
+          return none
+        }
+
         var changes = Changes {}
         if chapter.times != (Int(line.start), Int(line.end)) {
           changes = Changes { start: line.start, end: line.end }
