@@ -23,6 +23,9 @@ None.
 12. After a shift that succeeds, each chapter covers the same part of the show as before, apart from
     what was put in or cut.
 13. Inserting a stretch and then cutting that same stretch gives every chapter its old times back.
+14. An import only moves or retitles a chapter that holds a picture, a link or another unrecognized
+    frame if its line has the same start and title, the same start and end, or the same title, which
+    isn't empty and which as many lines as chapters have.
 
 ## Other rules
 
@@ -87,6 +90,8 @@ None.
   each, every remaining line in turn takes the first remaining chapter that fits, in `list`'s order.
   Titles are compared as `export` prints them, and an equal one stays as it's stored. An untitled
   line and an untitled chapter have the same title.
+- For rule 14, a line's end is the one that it would give its chapter, even from the next line or
+  `--end`. Every line and chapter with the title counts, whether or not it holds a frame.
 - A chapter that's taken over changes as by `set`. It counts as changed if its start, end or title
   did. Other lines are listed as by `add`, with the lowest IDs of ch1, ch2… that the file wasn't
   using before the import. Other chapters go as by `remove`.
@@ -101,7 +106,8 @@ None.
   3. A tag that no command can read.
   4. The first line that ends before it starts, unless its chapter already has those times. It says
      "line N" too.
-  5. A chapter that would go but holds an unrecognized frame. It names the first in `list`'s order.
+  5. A chapter that holds an unrecognized frame, and would go or has a line that fails rule 14. It
+     names the first of either kind in `list`'s order, and says to `set` or `remove` it first.
   6. Whatever else would stop an edit.
 - `export` prints times as M:SS, or H:MM:SS from one hour, with .mmm unless that's zero. It leaves
   out an end if the next line starts there.

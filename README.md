@@ -53,8 +53,17 @@ place, the exit code is 3 though the edit may show. A script that tries `add` ag
 A line without an end lasts until the next one starts. `--end` gives the last line's end, in place
 of its own. A line takes over a chapter that has its title or its start, which keeps its ID, tables,
 picture and link. Other lines become chapters, listed as by `add`, with `--table ID` if you give it.
-Other chapters are removed, but the import is refused if one holds a picture, a link or another
-unrecognized frame. Give that chapter a line, or `remove` it first.
+Other chapters are removed.
+
+A chapter that holds a picture, a link or another unrecognized frame needs a line, and the two must
+have one of these in common. Otherwise the import is refused, so `set` or `remove` it first.
+
+- The same start and title.
+- The same start and end.
+- The same title, which isn't empty, and which as many lines as chapters have.
+
+A coincidence can still mislead an import. If you cut an ad, and the next chapter is just as long,
+its line has the ad's start and end, and may get the ad's link. So `remove` what you've cut first.
 
 `export` prints the chapters as notes that can be edited and imported again. `--plain`, for
 publishing, leaves out ends and cuts off fractions of a second. NOTES.md has the exact rules.
@@ -118,7 +127,8 @@ the edit is handed all of the chapters and tables that were read is only tested.
   makes one end before it starts. A chapter that you remove is gone.
 - An import leaves one chapter for each line that was read, with that line's times and title, and no
   others. Each is new, or is an old one changed as by `set`. An old title stays as it's stored if it
-  matches the line's. Which titles match is only tested.
+  matches the line's. An old one with an unrecognized frame only goes to a line that passes one of
+  the three tests in "Show notes". Which titles match is only tested.
 - A shift gives each chapter the times that "Shifting chapters" describes, as by `set`. It drops
   just those that had some length and lay wholly in the cut, and adds none.
 - No other chapter is lost, added or changed, except that byte offsets into the audio move with it

@@ -16,7 +16,9 @@ fn import_notes(edit outline: Outline, notes: Notes) -> Text {
 
   chosen = matching.pair(notes.lines, outline.chapters)
   check_lines(notes.lines, chosen, outline.chapters)
-  removed = left_over(chosen, outline.chapters)
+  left = left_over(chosen, outline.chapters)
+  check_frames(left, matching.guesses(notes.lines, chosen, outline.chapters), outline.chapters)
+  removed = left.map(position => outline.chapters[position].id)
 
   var taken = ids_in(outline)
   Made { chapters, added, changed } = take make_chapters(notes.lines, chosen, outline, taken)
@@ -141,34 +143,36 @@ fn check_lines(lines: [Line], chosen: [Size?], chapters: [Chapter]) {
   }
 }
 
-// The IDs of the chapters that no line takes over. Fails if one has a frame that would be lost.
-fn left_over(chosen: [Size?], chapters: [Chapter]) -> List<Id> {
-  claim if succeeds {
-    every position, chapter in chapters {
-      chosen.has(position) or chapter.subframes.unrecognized().is_empty()
-    }
-  }
-
-  claim if succeeds {
-    every id in result {
-      any position in 0..chapters.size { chapters[position].id == id and not chosen.has(position) }
-    }
-  }
+// The positions of the chapters that no line takes over.
+fn left_over(chosen: [Size?], chapters: [Chapter]) -> List<Size> {
+  claim every position in 0..chapters.size { chosen.has(position) or result.has(position) }
+  claim every position in result { position < chapters.size and not chosen.has(position) }
 
   kept = Set.of(chosen.filter_map(position => position))
-  left = List
+  List
     .filled_by(chapters.size, position => Size(position))
     .filter(position => not kept.has(position))
+}
 
-  holding = left.filter(position => chapters[position].subframes.has_unrecognized())
-  if holding.min_by(position => chapters[position].start) is some(first) {
-    fail Refusal.bad_edit(
-      "no line takes over chapter {chapters[first].id}, which holds a picture, a link or "
-        + "another unrecognized frame, so give it a line or remove it first"
-    )
+// An unrecognized frame would be lost with a chapter that's `left` over, and might be misplaced
+// with one that's `guessed`. Fails for the first of either in `list`'s order.
+fn check_frames(left: [Size], guessed: [Size], chapters: [Chapter]) {
+  proved require every position in left + guessed { position < chapters.size }
+  claim if succeeds {
+    every position in left + guessed { chapters[position].subframes.unrecognized().is_empty() }
   }
 
-  left.map(position => chapters[position].id)
+  holding = (left + guessed).filter(position => chapters[position].subframes.has_unrecognized())
+  first = holding.min_by(position => (chapters[position].start, position)) else return
+  named =
+    "chapter {chapters[first].id}, which holds a picture, a link or another unrecognized frame"
+  fail Refusal.bad_edit(
+    if left.has(first) {
+      "no line takes over {named}, so give it a line, or set or remove it first"
+    } else {
+      "the notes don't settle which line is {named}, so set or remove it first"
+    }
+  )
 }
 
 // Only what differs is set, so a title that's exported as the line has it stays as it's stored.

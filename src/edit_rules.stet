@@ -44,14 +44,7 @@ spec fn is_taken_over(line: Line, was: Chapter, now: Chapter) -> Bool {
 
 // A chapter with an unrecognized frame, such as a link, only goes to a line that plainly means it.
 spec fn may_take_over(line: Line, was: Chapter, lines: [Line], before: [Chapter]) -> Bool {
-  title = show_notes.tidied(was.subframes.title)
-  was.subframes.unrecognized().is_empty()
-    or (line.start == was.start and line.title == title)
-    or (line.start == was.start and line.end == was.end)
-    or (line.title == title
-      and not title.is_empty()
-      and lines.count(other => other.title == title)
-        == before.count(other => show_notes.tidied(other.subframes.title) == title))
+  was.subframes.unrecognized().is_empty() or matching.plainly_means(line, was, lines, before)
 }
 
 // The chapter has the line's times and title, whether it's new or an old one.

@@ -233,8 +233,45 @@ test "a chapter with an unrecognized frame isn't removed" {
   stored = chap(4, "b", 30, 40, picture(4)) + chap(4, "a", 10, 20, frame(4, "TIT3", []))
   expect imported(stored, "0:01-0:02 New") fails :bad_edit(
     "no line takes over chapter a, which holds a picture, a link or another unrecognized frame, "
-      + "so give it a line or remove it first"
+      + "so give it a line, or set or remove it first"
   )
+}
+
+test "a chapter with an unrecognized frame only goes to a line that passes one of three tests" {
+  (stored_title, notes, is_accepted) = each(
+    ("Ad", "0:01-0:03 Ad", true),
+    ("", "0:01-0:03", true),
+    ("Ad", "0:01-0:02 New", true),
+    ("Ad", "0:01 New\n0:02-0:03 Next", true),
+    (" News\n", "0:03-0:04 News", true),
+    ("Ad", "0:03 Ad\n0:05-0:06 Ad", true),
+    ("Ad", "0:01-0:03 New", false),
+    ("Ad", "0:00-0:02 Ad", false),
+    ("Ad", "0:03 Ad\n0:04 Ad\n0:05-0:06 Ad", false),
+    ("", "0:03-0:04", false),
+  )
+
+  // The other chapter is titled "Ad" once it's exported.
+  stored = chap(4, "a", 1000, 2000, title(4, stored_title) + picture(4))
+    + chap(4, "b", 8000, 9000, title(4, "Ad "))
+  if is_accepted {
+    expect imported(stored, notes).1.contains(picture(4))
+  } else {
+    expect imported(stored, notes) fails :bad_edit(
+      "the notes don't settle which line is chapter a, which holds a picture, a link or another "
+        + "unrecognized frame, so set or remove it first"
+    )
+  }
+}
+
+test "of chapters that would lose a frame or might misplace it, the first in the list is named" {
+  // The line takes over whichever is titled "Ad", since it's the first of two, and the other goes.
+  (one, other) = each(("Ad", "Gone"), ("Gone", "Ad"))
+  (start, named) = each((999, "b"), (1000, "a"), (1001, "a"))
+  stored = chap(4, "a", 1000, 2000, title(4, one) + picture(4))
+    + chap(4, "b", start, 2000, title(4, other) + picture(4))
+    + chap(4, "c", 8000, 9000, title(4, "Ad"))
+  expect imported(stored, "0:03-0:04 Ad") fails :bad_edit(why) and why.contains("chapter {named},")
 }
 
 // ## Shifts

@@ -63,3 +63,56 @@ pub fn pair(lines: [Line], chapters: [Chapter]) -> List<Size?> {
 
   chosen
 }
+
+// The line and the chapter have enough in common that one is taken to stand for the other.
+pub spec fn plainly_means(
+  line: Line,
+  chapter: Chapter,
+  lines: [Line],
+  chapters: [Chapter],
+) -> Bool {
+  title = show_notes.tidied(chapter.subframes.title)
+  (line.start == chapter.start and line.title == title)
+    or (line.start == chapter.start and line.end == chapter.end)
+    or (line.title == title
+      and not title.is_empty()
+      and lines.count(other => other.title == title)
+        == chapters.count(other => show_notes.tidied(other.subframes.title) == title))
+}
+
+// The positions of the chosen chapters that their lines don't plainly mean.
+pub fn guesses(lines: [Line], chosen: [Size?], chapters: [Chapter]) -> List<Size> {
+  proved require is_pairing(chosen, lines, chapters)
+  claim every position in result { position < chapters.size }
+  claim every at, line in lines {
+    if chosen[at] is some(position) {
+      result.has(position) or plainly_means(line, chapters[position], lines, chapters)
+    }
+  }
+
+  titles = chapters.map(chapter => show_notes.tidied(chapter.subframes.title))
+  (in_notes, in_tag) = (tally(lines.map(line => line.title)), tally(titles))
+  var guessed = List<Size>()
+  for at, line in lines {
+    position = chosen[at] else continue
+    has_title = line.title == titles[position]
+    is_sure = (line.start == chapters[position].start
+        and (has_title or line.end == chapters[position].end))
+      or (has_title
+        and not line.title.is_empty()
+        and in_notes.get(line.title) == in_tag.get(line.title))
+    if not is_sure { guessed.push(position) }
+  }
+
+  guessed
+}
+
+fn tally(titles: [Text]) -> Map<Text, Int> {
+  claim every title: Text {
+    (result.get(title) else 0) == titles.count(other => other == title)
+  }
+
+  var counts = Map<Text, Int>()
+  for title in titles { counts.increment(title) }
+  counts
+}
