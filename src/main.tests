@@ -682,6 +682,22 @@ test "a cut that would lose a picture is refused until its chapter is removed" w
   })
 }
 
+// ## Repeated options
+
+// Expects that the command is a mistake that names `option`, and leaves the file alone.
+fn expect_repeated(arguments: Str, option: Str) {
+  before = read_file_bytes("ep.mp3")
+  ran = run_command(arguments)
+  expect (arguments, ran.exit_code, ran.stdout) == (arguments, 2, "")
+  expect ran.stderr.contains("{option} was given twice") and read_file_bytes("ep.mp3") == before
+}
+
+test "two inserts in one shift are a mistake" with scenarios {
+  with_episode(episode(3), () => {
+    expect_repeated("shift ep.mp3 --at 5 --insert 30 --at 40 --insert 10", "--at")
+  })
+}
+
 // ## Output that can't be printed
 
 test "add exits with 0 if nobody reads its report" with scenarios {
