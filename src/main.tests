@@ -698,6 +698,36 @@ test "two inserts in one shift are a mistake" with scenarios {
   })
 }
 
+// The rows that `--help` prints after these words, each up to its description.
+fn help_rows(words: Str) -> List<Text> {
+  rows =
+    run_command("{words} --help").stdout.lines().filter_map(line => copy line.strip_prefix("  "))
+  rows.map(row => copy row.cut_text("  ").0).filter(row => row != "-h, --help")
+}
+
+// The commands and options come from the help, so one that's added later is tried too.
+test "any option of any command is a mistake if it's given twice" with scenarios {
+  with_episode(episode(3), () => {
+    var tried = 0
+    for row in help_rows("") {
+      command = row.replace("FILE", "ep.mp3").replace("ID", "ch1").replace("NOTES", "new.txt")
+      for option in help_rows(row.cut(' ').0) {
+        (name, value) = option.cut(' ')
+        repeats: List<Text> = if value is none {
+          ["{name} {name}", "{name} {name} {name}"]
+        } else {
+          ["{name} 1 {name} 1", "{name}=1 {name} 2"]
+        }
+
+        for repeat in repeats { expect_repeated("{command} {repeat}", name) }
+        tried += 1
+      }
+    }
+
+    expect tried >= 14
+  })
+}
+
 // ## Output that can't be printed
 
 test "add exits with 0 if nobody reads its report" with scenarios {
