@@ -26,6 +26,7 @@ None.
 14. An import only moves or retitles a chapter that holds a picture, a link or another unrecognized
     frame if its line has the same start and title, the same start and end, or the same title, which
     isn't empty and which as many lines as chapters have.
+15. No option that I give is silently overridden by a repeat of it.
 
 ## Other rules
 
@@ -77,6 +78,7 @@ None.
 - If a chapter has several titles, the first is shown, and a new one replaces them all. Several
   values in one 2.4 title are shown with " / " between them.
 - An ID is shown and typed with %XX for a space, a percent sign or a byte that isn't visible ASCII.
+- `--help` prints the help and does nothing else, even if it's given twice.
 - In `list`, a row whose ID or table title takes more than 100 bytes isn't lined up with the others.
 
 ### Show notes

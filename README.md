@@ -27,9 +27,9 @@ The last of those prints:
 A time is `[[HOURS:]MINUTES:]SECONDS[.mmm]`. `add` lists the chapter in the top-level table, which
 it creates if there's no table, or in the one that `--table ID` names. `set` can retitle a table
 too, and `--title ''` takes a title away. The exit code is 1 if the tag or the edit is refused, 2
-for a mistake on the command line, and 3 if a file can't be read or written. An edit that was saved
-exits with 0, and says nothing if its report can't be printed. `list` and `export` fail if they
-can't print, with 3 or 101, or with 141 for a closed pipe.
+for a mistake on the command line, such as an option that's given twice, and 3 if a file can't be
+read or written. An edit that was saved exits with 0, and says nothing if its report can't be
+printed. `list` and `export` fail if they can't print, with 3 or 101, or with 141 for a closed pipe.
 
 An edit puts a new file in the old one's place, so other hard links keep the old contents. It takes
 about three times the file's size in memory, and more if most of the file is tag. `list` and `export`
@@ -169,6 +169,7 @@ These are proved too:
   that the header's flags and the extended header are kept.
 - That `list` and `export` refuse the same following tags as an edit does, and that harmless ones
   are allowed.
+- That an option that's given twice is a mistake.
 - That importing what `export` printed leaves the file byte for byte as it was.
 - Reading show notes, which chapter each line takes over, which IDs are chosen, and the counts that
   `import` and `shift` print.

@@ -175,11 +175,25 @@ fn run(command: Command) {
   }
 }
 
+fn read_command() -> Command {
+  command = cli.read<Command>("chapters", reject_repeats: true)
+
+  // `reject_repeats` lets a flag repeat. A List<Bool> would count it, but the help would then say
+  // that it can be repeated.
+  args = Env.args()
+  options = args[..args.find_where(arg => arg == "--") else args.size]
+  if options.count(arg => arg == "--plain") > 1 {
+    fail cli.invalid("chapters", "--plain was given twice")
+  }
+
+  command
+}
+
 fn main() -> u8 {
   // An edit that was saved is never reported as a failure, or a script might make it twice.
   claim if io.update returned _ { result == 0 }
 
-  command = cli.read<Command>("chapters") catch e { return cli.report(e) }
+  command = read_command() catch e { return cli.report(e) }
   run(command) catch e {
     return match e {
       Refusal(refusal) => io.report(1, "chapters: {system.unquoted_line(refusal.message())}")

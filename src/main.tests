@@ -698,6 +698,15 @@ test "two inserts in one shift are a mistake" with scenarios {
   })
 }
 
+test "a value or a file that looks like an option isn't a repeat of it" with scenarios {
+  with_episode(episode(3), () => {
+    expect run_command("set ep.mp3 ch1 --title=--title").exit_code == 0
+    write_file("--plain", episode(3))
+    expect run_command("export --plain -- --plain")
+      == CommandResult { stdout: "0:00 Intro\n1:01 Guest\n" }
+  })
+}
+
 // The rows that `--help` prints after these words, each up to its description.
 fn help_rows(words: Str) -> List<Text> {
   rows =
