@@ -75,6 +75,11 @@ test "one dash is dropped, if it stands alone before the title" {
   expect parsed("0:00 {written.replace("_", dash)}", 1) == [(0, 1, read.replace("_", dash))]
 }
 
+test "a range may have spaces around its dash" {
+  expect parsed("0:10 - 0:15 Ad\n0:20-0:25 Talk")
+    == [(10_000, 15_000, "Ad"), (20_000, 25_000, "Talk")]
+}
+
 test "a malformed line is refused" {
   line = each(
     "10 things",
