@@ -172,3 +172,69 @@ test "whatever is printed reads back with the same times and titles" (
 
   expect parsed(exported(stored)) == expected
 }
+
+// ## Ranges
+
+table Dash | text: Str {
+  hyphen   | "-"
+  en       | "–"
+  em       | "—"
+}
+
+table Brackets | open: Str | close: Str {
+  bare         | ""        | ""
+  round        | "("       | ")"
+  square       | "["       | "]"
+}
+
+// Spaces, with a tab for each true.
+fn gap_of(tabs: [Bool]) -> Text {
+  tabs.map(is_tab => if is_tab { "\t" } else { " " }).join("")
+}
+
+// Each line is built to have its answer, so this trusts no reader of notes.
+test "a range gives its start and its end however it's written, and the rest is the title" (
+  times: (Timestamp, Timestamp),
+  gaps: (List<Bool>, List<Bool>),
+  dash: Dash,
+  brackets: Brackets,
+) {
+  (start, end) = (times.0.short_text(), each(times.1.short_text(), times.1.text()))
+  range = "{brackets.open}{start}{gap_of(gaps.0)}{dash.text}{gap_of(gaps.1)}{end}{brackets.close}"
+  (rest, read) = each(
+    ("", ""),
+    ("\tAd", "Ad"),
+    (" 3:16 verse", "3:16 verse"),
+    (" {dash.text} 3:16", "3:16"),
+    (" {dash.text}3:16", "{dash.text}3:16"),
+  )
+  expect parsed(range + rest) == [(Int(times.0.ms), Int(times.1.ms), read)]
+}
+
+test "the word after a dash is only an end if all of it is a time" (
+  gap_after: List<Bool>,
+  dash: Dash,
+) {
+  word = each(
+    "10",
+    "1.5",
+    "0:60",
+    "0:15am",
+    "0:15,",
+    "0:15.",
+    "0:15)",
+    "(0:15)",
+    "0:15.1234",
+    "0:15-0:20",
+    "1193:02:47.296",
+    "{dash.text}0:15",
+    "{dash.text} 0:15",
+  )
+  expect parsed("0:10 {dash.text} {gap_of(gap_after)}{word} A", 1) == [(10_000, 1, "{word} A")]
+  expect parsed("0:10 {dash.text}{word} A", 1) == [(10_000, 1, "{dash.text}{word} A")]
+}
+
+test "a time with no dash before it, or after a closing bracket, is in the title" (dash: Dash) {
+  before = each("0:10", "(0:10)", "(0:10) {dash.text}", "[0:10] {dash.text}")
+  expect parsed("{before} 3:16 verse", 1) == [(10_000, 1, "3:16 verse")]
+}
