@@ -88,6 +88,8 @@ None.
 - A line is START or START-END, perhaps in one pair of round or square brackets, then spaces or tabs
   and the title, if any. Its times need a colon, though `--end` doesn't. One dash (-, – or —) that
   stands alone before the title is dropped, even if no title follows.
+- The word after a start and a dash is the end only if all of it, apart from the range's closing
+  bracket, is a time. So `0:10 - 0:15am`, `0:10 - 0:60` and `[0:10] - 0:15` have titles and no ends.
 - Lines take over chapters in three passes: by start and title, then by title, then by start. In
   each, every remaining line in turn takes the first remaining chapter that fits, in `list`'s order.
   Titles are compared as `export` prints them, and an equal one stays as it's stored. An untitled

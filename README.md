@@ -48,7 +48,12 @@ place, the exit code is 3 though the edit may show. A script that tries `add` ag
     00:00 Intro
     (1:30.5) – Talking to Zoë
     [20:00-20:30] Ad
+    41:00 - 45:30 Questions
     62:03 - 10 things we learned
+
+A range's dash may be -, – or —, with any spaces or tabs on either side. If a title begins with a
+time, leave out the dash before it: `0:10 3:16 verse` has the title "3:16 verse", but
+`0:10 - 3:16 verse` is a chapter called "verse" that ends at 3:16.
 
 A line without an end lasts until the next one starts. `--end` gives the last line's end, in place
 of its own. A line takes over a chapter that has its title or its start, which keeps its ID, tables,

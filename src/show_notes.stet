@@ -6,6 +6,7 @@ import ./timestamps { Timestamp }
 const dashes: List<Text> = ["-", "–", "—"]
 const gap = ascii_set(" \t")
 const margin = ascii_set(" \t\r")
+const in_time = ascii_set("0123456789:.")
 
 // The chapter that a line asks for. `number` counts blank lines too.
 pub data Line { number: Size, start: u32, end: u32, title: Text }
@@ -89,8 +90,7 @@ pub fn bad_line(number: Size, problem: Str) -> Refusal {
 
 fn parse_line(number: Size, bytes: [u8]) -> WrittenLine {
   text = bytes.utf8() else fail bad_line(number, "isn't UTF-8")
-  (times, rest) = cut_word(text)
-  (start, end) = parse_times(times) else fail bad_line(
+  (start, end, rest) = cut_times(text) else fail bad_line(
     number,
     "has to begin with a time such as 1:30 or 1:30-2:00, and then a space before any title",
   )
@@ -110,13 +110,30 @@ fn cut_word(text: Str) -> (Str, Str) {
   (text[..end], text[end..].trim_chars(gap))
 }
 
-// Reads START or START-END, which may be in brackets.
-fn parse_times(word: Str) -> (u32, u32?)? {
-  bare = word.strip_prefix("(")?.strip_suffix(")")
-    else word.strip_prefix("[")?.strip_suffix("]")
-    else word
-  (start, end) = bare.cut('-')
-  (try parse_time(start), if end is some(text) { some(try parse_time(text)) } else { none })
+// Reads the START or START-END that begins a line, perhaps in brackets, and returns the rest too.
+fn cut_times(line: Str) -> (u32, u32?, Str)? {
+  (inside, closing) = if line.strip_prefix("(") is some(rest) {
+    (rest, ")")
+  } else if line.strip_prefix("[") is some(rest) {
+    (rest, "]")
+  } else {
+    (line, "")
+  }
+
+  after_start = inside.trim_start_chars(in_time)
+  start = try parse_time(inside[..inside.size - after_start.size])
+  if cut_end(after_start, closing) is some((end, rest)) { return (start, end, rest) }
+
+  (attached, rest) = cut_word(after_start)
+  if attached == closing { (start, none, rest) } else { none }
+}
+
+// Reads a dash and then a word that's just a time and `closing`, and returns the rest too.
+fn cut_end(text: Str, closing: Str) -> (u32, Str)? {
+  trimmed = text.trim_chars(gap)
+  dash = try dashes.first_where(dash => trimmed.starts_with(dash))
+  (word, rest) = cut_word(trimmed.trim_prefix(dash).trim_chars(gap))
+  (try parse_time(try word.strip_suffix(closing)), rest)
 }
 
 // Without the colon, a line of prose such as "10 things we learned" would pass for a chapter.

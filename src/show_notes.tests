@@ -70,7 +70,7 @@ test "one dash is dropped, if it stands alone before the title" {
     ("_", ""),
     ("_A", "_A"),
     ("__ A", "__ A"),
-    ("_ 0:05 A", "0:05 A"),
+    ("_ 10 things", "10 things"),
   )
   expect parsed("0:00 {written.replace("_", dash)}", 1) == [(0, 1, read.replace("_", dash))]
 }
@@ -92,7 +92,12 @@ test "a malformed line is refused" {
     "0:00-10",
     "10-0:20",
     "0:00-0:01-0:02",
-    "0:00–0:01",
+    "0:00–Intro",
+    "(0:00 - 0:01",
+    "(0:00 - 0:01]",
+    "(0:00 - 0:01 )",
+    "(0:00 - 0:01)Intro",
+    "(0:00 - Intro)",
     "0:60",
     "0:00.1234",
     "1193:02:47.296",
