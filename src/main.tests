@@ -548,6 +548,26 @@ test "a repeated title only carries a link if each of its chapters has a line" w
   })
 }
 
+test "pasted notes are read line by line, with their ranges" with scenarios {
+  body = concat([
+    ctoc(3, "toc", "a b c"),
+    chap(3, "a", 0, 10_000, title(3, "Intro"), offsets: (0, 0)),
+    chap(3, "b", 10_000, 20_000, title(3, "Ad"), offsets: (0, 0)),
+    chap(3, "c", 20_000, 70_000, title(3, "Talk"), offsets: (0, 0)),
+  ])
+  notes = "0:00 Intro\u{2028}0:10 - 0:15 Ad\u{2029}(0:20 – 0:25) Talk\n0:30—0:35 - 3:16 verse\n"
+    + "[0:40] - 4:20 song\n0:50 5:00 news\n1:00 - 10 things\n"
+  with_episode(concat([tag(3, body), "the audio"]), () => {
+    expect run_command("import ep.mp3 - --end 1:10", notes)
+      == CommandResult { stdout: "4 added, 2 changed, 0 removed\n" }
+    expect read_file_bytes("ep.mp3") is some(after) and after.ends_with("the audio")
+    expect run_command("export ep.mp3") == CommandResult {
+      stdout: "0:00 Intro\n0:10-0:15 Ad\n0:20-0:25 Talk\n0:30-0:35 3:16 verse\n0:40 4:20 song\n"
+        + "0:50 5:00 news\n1:00-1:10 10 things\n",
+    }
+  })
+}
+
 test "importing an export changes nothing, however odd the chapters are" with scenarios {
   body = concat([
     chap(3, "z", 30_000, 20_000, title(3, "- aside"), offsets: (0, 0)),
