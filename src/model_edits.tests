@@ -123,7 +123,11 @@ fn unlist(edit tables: List<Element>, id: [u8]) {
 pub fn exported_title(major: Int, chapter: Element) -> Text {
   values = chapter.title_values(major) else panic("a good tag's titles are valid")
   var chars = values.join(" / ").char_list().map(char => {
-    if Int(char) < 32 or 127 <= Int(char) < 160 { Char(32) } else { char }
+    if Int(char) < 32 or 127 <= Int(char) < 160 or Int(char) is 0x2028 | 0x2029 {
+      Char(32)
+    } else {
+      char
+    }
   })
 
   while chars.first() == ' ' { _ = chars.remove(0) }

@@ -27,6 +27,7 @@ fn drawn_title(edit rng: Rng, major: Int) -> List<u8> {
     [3, 'A', 0, 'B'],
     [0, ' ', 'A', 0x85],
     [0, '-', '\t', 'A'],
+    [2, 0x20, 0x28, 0, 'A', 0x20, 0x29],
   ]
   body = pick(edit rng, bodies)
   restored(edit rng, major, frame(major, "TIT2", body))

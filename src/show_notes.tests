@@ -138,6 +138,8 @@ type Piece =
   | space
   | tab
   | newline
+  | line_separator
+  | paragraph_separator
   | hyphen
   | en_dash
   | em_dash
@@ -151,6 +153,8 @@ fn Piece.text(self) -> Text {
     :space => " "
     :tab => "\t"
     :newline => "\r\n"
+    :line_separator => "\u{2028}"
+    :paragraph_separator => "\u{2029}"
     :hyphen => "-"
     :en_dash => "–"
     :em_dash => "—"
@@ -176,6 +180,48 @@ test "whatever is printed reads back with the same times and titles" (
   })
 
   expect parsed(exported(stored)) == expected
+}
+
+// ## Line ends
+
+// Every character after which Unicode says that a line has to break.
+const line_breaks: List<Text> = ["\n", "\u{b}", "\u{c}", "\r", "\u{85}", "\u{2028}", "\u{2029}"]
+
+test "no line break is ever taken into a title, or printed in one" {
+  line_break = each(line_breaks)
+  notes = "0:00 A{line_break}0:01 B"
+  if refusal_of(notes, 2000) == "accepted" {
+    expect parsed(notes, 2000) == [(0, 1000, "A"), (1000, 2000, "B")]
+  }
+
+  stored = chap(4, "a", 0, 1000, title(4, "{line_break}A{line_break}B{line_break}"))
+  expect exported(stored) == "0:00-0:01 A B\n" and exported(stored, is_plain: true) == "0:00 A B\n"
+}
+
+table LineEnd | text: Str {
+  feed        | "\n"
+  line        | "\u{2028}"
+  paragraph   | "\u{2029}"
+}
+
+type Row = blank | chapter | prose | cut_character
+
+fn Row.bytes(self) -> List<u8> {
+  match self {
+    :blank => []
+    :chapter => concat(["0:01 A‧\r"])  // U+2027 is one byte away from a line separator.
+    :prose => concat(["Hello"])
+    :cut_character => concat(["0:01 A", [0xe2, 0x80]])
+  }
+}
+
+test "notes give the same lines, or the same refusal, however their lines end" (
+  rows: List<(Row, LineEnd)>,
+) {
+  mixed = rows.flat_map(((row, end)) => concat([row.bytes(), end.text]))
+  with_feeds = rows.flat_map(((row, _)) => concat([row.bytes(), "\n"]))
+  expect refusal_of(mixed, 1) == refusal_of(with_feeds, 1)
+  if refusal_of(mixed, 1) == "accepted" { expect parse(mixed, 1) == parse(with_feeds, 1) }
 }
 
 // ## Ranges
