@@ -18,7 +18,7 @@ None.
 9. After an import, my chapters have exactly the times and titles in my notes. Otherwise it's
    refused, and nothing has changed.
 10. Importing what `export` printed for the same file, without `--plain`, leaves it byte for byte as
-    it was.
+    it was, whatever its titles hold.
 11. An import never loses a picture, a link or any other unrecognized frame.
 12. After a shift that succeeds, each chapter covers the same part of the show as before, apart from
     what was put in or cut.
@@ -83,8 +83,8 @@ None.
 
 ### Show notes
 
-- Notes are UTF-8, and a line ends at a line feed. A leading byte order mark, blank lines, and
-  spaces, tabs and carriage returns around a line are ignored.
+- Notes are UTF-8, and a line ends at a line feed, U+2028 or U+2029. A leading byte order mark,
+  blank lines, and spaces, tabs and carriage returns around a line are ignored.
 - A line is START or START-END, perhaps in one pair of round or square brackets, then spaces or tabs
   and the title, if any. Its times need a colon, though `--end` doesn't. One dash (-, – or —) that
   stands alone before the title is dropped, even if no title follows.
@@ -115,8 +115,9 @@ None.
   6. Whatever else would stop an edit.
 - `export` prints times as M:SS, or H:MM:SS from one hour, with .mmm unless that's zero. It leaves
   out an end if the next line starts there.
-- In `export`, a title's control characters (U+0000 to U+001F and U+007F to U+009F) become spaces,
-  and spaces around it go. If it then starts with a dash, it gets `- ` before it, with `--plain` too.
+- In `export`, a title's control characters (U+0000 to U+001F and U+007F to U+009F), U+2028 and
+  U+2029 become spaces, and spaces around it go. If it then starts with a dash, it gets `- ` before
+  it, with `--plain` too.
 - `export` refuses whatever `list` refuses, and then prints nothing.
 
 ### Shifts

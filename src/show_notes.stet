@@ -4,6 +4,7 @@ import ./refusal { Refusal }
 import ./timestamps { Timestamp }
 
 const dashes: List<Text> = ["-", "–", "—"]
+const separators = ['\u{2028}', '\u{2029}']  // In notes, these end a line as a line feed does.
 const gap = ascii_set(" \t")
 const margin = ascii_set(" \t\r")
 const in_time = ascii_set("0123456789:.")
@@ -18,11 +19,12 @@ fn is_control(char: Char) -> Bool { Int(char) is 0..=0x1f | 0x7f..=0x9f }
 
 pub fn has_control(text: Str) -> Bool { text.char_list().any(is_control) }
 
-// A stored title as notes give it, with spaces for its control characters and none around it.
+// A stored title as notes give it, with spaces for its control characters and separators, and none
+// around it.
 pub fn tidied(title: Str) -> Text {
   var spaced = ""
   for char in title.chars {
-    spaced.push_char(if is_control(char) { ' ' } else { char })
+    spaced.push_char(if is_control(char) or separators.has(char) { ' ' } else { char })
   }
 
   spaced.trim_chars(" ")
@@ -53,8 +55,11 @@ pub fn parse(notes: [u8], last_end: u32?) -> List<Line> {
   // Empty notes, as from a command that failed, never come to mean "remove every chapter".
   claim if succeeds { not result.is_empty() }
 
+  var with_feeds = copy (notes.strip_prefix("\u{feff}") else notes)
+  for separator in separators { with_feeds = with_feeds.replace("{separator}", "\n") }
+
   var written = List<WrittenLine>()
-  for at, raw in (notes.strip_prefix("\u{feff}") else notes).split('\n').list() {
+  for at, raw in with_feeds.split('\n').list() {
     trimmed = raw.trim_chars(margin)
     if trimmed.is_empty() { continue }
 

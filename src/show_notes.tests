@@ -27,7 +27,7 @@ test "a title is printed on one line, with a dash before its own" {
   (stored, printed) = each(
     (" Two\r\nlines\t", " Two  lines"),
     ("a\u{1b}b\u{7f}c\u{9f}d", " a b c d"),
-    ("\u{a0}a\u{2028}\u{a0}", " \u{a0}a\u{2028}\u{a0}"),
+    ("\u{a0}a\u{2028}\u{a0}", " \u{a0}a \u{a0}"),
     (" \n", ""),
     ("-", " - -"),
     ("\n–5 °C", " - –5 °C"),
