@@ -586,6 +586,27 @@ test "importing an export changes nothing, however odd the chapters are" with sc
   })
 }
 
+test "Windows punctuation is exported, and is kept as it's stored" with scenarios {
+  windows = frame(4, "TIT2", concat([[0], "Caf", [0xe9, 0x97, 0x93], "Ol", [0xe9, 0x85, 0x94]]))
+  body = concat([
+    ctoc(4, "toc", "a b c d"),
+    chap(4, "a", 0, 10_000, windows, offsets: (0, 0)),
+    chap(4, "b", 10_000, 20_000, title(4, "Two\u{2028}lines"), offsets: (0, 0)),
+    chap(4, "c", 20_000, 30_000, latin_1_title("-0:25"), offsets: (0, 0)),
+    chap(4, "d", 30_000, 70_000, latin_1_title("3:16 verse"), offsets: (0, 0)),
+  ])
+  notes = "0:00 Café—“Olé…”\n0:10 Two lines\n0:20 - -0:25\n0:30-1:10 3:16 verse\n"
+  file = concat([tag(4, body), "the audio"])
+  with_episode(file, () => {
+    expect run_command("export ep.mp3") == CommandResult { stdout: notes }
+    expect run_command("list ep.mp3").stdout.contains("  Café—“Olé…”\n")
+    expect run_command("import ep.mp3 -", notes)
+      == CommandResult { stdout: "0 added, 0 changed, 0 removed\n" }
+    expect run_command("set ep.mp3 a --title Café—“Olé…”").exit_code == 0
+    expect read_file_bytes("ep.mp3") == file
+  })
+}
+
 test "each option reaches the import" with scenarios {
   tables = ctoc(4, "toc", "part") + ctoc(4, "part", "c", flags: 1)
   with_episode(tag(4, tables + chap(4, "c", 0, 9000), flags: 0x10), () => {
