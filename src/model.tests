@@ -178,7 +178,7 @@ pub fn Element.title_values(self, major: Int) -> List<Text>? {
   if major == 3 { body.truncate(end) }
 
   text = match encoding {
-    0 => Text.from_latin1(body[1..])
+    0 => try from_windows_1252(body[1..])
     1 => try from_utf_16(body[1..], none)
     2 => try from_utf_16(body[1..], 0)
     3 => copy (try body[1..].utf8())
@@ -186,6 +186,23 @@ pub fn Element.title_values(self, major: Int) -> List<Text>? {
   }
 
   text.split(0).map(part => copy part).filter(part => not part.is_empty())
+}
+
+// The code points of the bytes 0x80 to 0x9F, from Python's cp1252. An undefined byte has its own.
+const windows_codes: [u32; 32] = [
+  0x20ac, 0x0081, 0x201a, 0x0192, 0x201e, 0x2026, 0x2020, 0x2021,
+  0x02c6, 0x2030, 0x0160, 0x2039, 0x0152, 0x008d, 0x017d, 0x008f,
+  0x0090, 0x2018, 0x2019, 0x201c, 0x201d, 0x2022, 0x2013, 0x2014,
+  0x02dc, 0x2122, 0x0161, 0x203a, 0x0153, 0x009d, 0x017e, 0x0178,
+]
+
+pub fn from_windows_1252(bytes: [u8]) -> Text? {
+  var text = ""
+  for byte in bytes {
+    text.push_char(try Char.of(windows_codes.get(Int(byte) - 0x80) else u32(byte)))
+  }
+
+  text
 }
 
 // `fixed` is the position of each unit's high byte, or none if byte-order marks give it.

@@ -13,7 +13,7 @@ import ./tags
 // There are few of each, so that edits collide. Some are IDs that the program would choose.
 const chapter_ids: List<Text> = ["a", "b", "ch4", "toc1"]
 const table_ids: List<Text> = ["t", "u", "ch3"]
-const titles: List<Text> = ["", "A", "A / B", "Zoë", "€🎙", "é".repeat(130)]
+const titles: List<Text> = ["", "A", "A / B", "Zoë", "–A’", "€🎙", "é".repeat(130)]
 
 fn pick<T: Copy>(edit rng: Rng, choices: [T]) -> T { choices[rng.below(choices.size)] }
 
@@ -26,6 +26,8 @@ fn drawn_title(edit rng: Rng, major: Int) -> List<u8> {
     [2, 0x20, 0xac, 0xd8, 0x3c, 0xdf, 0x99],
     [3, 'A', 0, 'B'],
     [0, ' ', 'A', 0x85],
+    [0, ' ', 'A', 0x81],
+    [0, 0x96, 'A', 0x92],
     [0, '-', '\t', 'A'],
     [2, 0x20, 0x28, 0, 'A', 0x20, 0x29],
   ]

@@ -1,3 +1,5 @@
+import ./model
+
 test "each encoding is read, with or without a terminator" {
   version = each(Version.all)
   expect decode(version, [0, 'n', 0xe9]) == "né"
@@ -7,6 +9,14 @@ test "each encoding is read, with or without a terminator" {
   expect decode(version, [2, 0xd8, 0x3c, 0xdf, 0x99]) == "🎙"
   expect decode(version, [3, 'n', 0xc3, 0xa9, 0]) == "né"
   expect decode(version, [1, 0, 0]) == ""
+}
+
+test "every byte of Latin-1 text is read as in Windows-1252" {
+  version = each(Version.all)
+  for byte in 1..=255 {
+    stored: List<u8> = ['a', u8(byte), 0xe9]
+    expect (byte, decode(version, [0] + stored)) == (byte, model.from_windows_1252(stored))
+  }
 }
 
 test "a zero ends the text in 2.3, and separates values in 2.4" {
