@@ -75,6 +75,8 @@ None.
 - A title is written as UTF-8 in 2.4, and as Latin-1 or else UTF-16 in 2.3. It can't hold control
   characters. All four encodings are read in both versions. In 2.3, whatever follows the text's
   terminator is ignored, unless it holds a frame.
+- Wherever a Latin-1 title is shown or compared, the bytes 0x80 to 0x9F are read as Windows-1252,
+  and the five that it leaves undefined as control characters. No new title is written with them.
 - If a chapter has several titles, the first is shown, and a new one replaces them all. Several
   values in one 2.4 title are shown with " / " between them.
 - An ID is shown and typed with %XX for a space, a percent sign or a byte that isn't visible ASCII.

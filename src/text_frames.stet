@@ -6,6 +6,10 @@ const utf_16_with_mark: u8 = 1
 const utf_16_big_endian: u8 = 2
 const utf_8: u8 = 3
 
+// The bytes 0x80 to 0x9F in Windows-1252. The five that it leaves undefined are as in Latin-1.
+const windows_chars: List<Char> =
+  "€\u{81}‚ƒ„…†‡ˆ‰Š‹Œ\u{8d}Ž\u{8f}\u{90}‘’“”•–—˜™š›œ\u{9d}žŸ".char_list()
+
 // The text as it's shown, or none if the body isn't valid text.
 pub fn decode(version: Version, body: [u8]) -> Text? { (try values(version, body)).join(" / ") }
 
@@ -17,7 +21,7 @@ pub fn values(version: Version, body: [u8]) -> List<Text>? {
   // A zero ends the text in 2.3, whatever comes after it. In 2.4 it separates several values.
   stored = if version == :v2_3 { before_terminator(encoding, body[1..]) } else { body[1..] }
   text = if encoding == latin_1 {
-    Text.from_latin1(stored)
+    decode_windows_1252(stored)
   } else if encoding == utf_16_with_mark or encoding == utf_16_big_endian {
     try decode_utf_16(stored, has_marks: encoding == utf_16_with_mark)
   } else if encoding == utf_8 {
@@ -37,6 +41,18 @@ fn before_terminator(encoding: u8, stored: [u8]) -> [u8] {
   }
 
   stored
+}
+
+// Windows programs call this Latin-1, though that has only control characters where the two differ.
+fn decode_windows_1252(stored: [u8]) -> Text {
+  if not stored.any(byte => byte is 0x80..=0x9f) { return Text.from_latin1(stored) }
+
+  var text = ""
+  for byte in stored {
+    text.push_char(windows_chars.get(Int(byte) - 0x80) else Char(byte))
+  }
+
+  text
 }
 
 // With `has_marks`, each value begins with a byte-order mark, though a later one may leave it out.
@@ -72,7 +88,9 @@ pub fn encode(version: Version, text: Str) -> List<u8> {
   if version == :v2_4 { return concat([[utf_8], text]) }
 
   units = utf_16_units(text)
-  if units.all(unit => unit <= 0xff) { return concat([[latin_1], units.map(unit => u8(unit))]) }
+  if units.all(unit => unit is 0..=0x7f | 0xa0..=0xff) {
+    return concat([[latin_1], units.map(unit => u8(unit))])
+  }
 
   var body: List<u8> = [utf_16_with_mark, 0xff, 0xfe]
   for unit in units { body.put_le16(unit) }

@@ -42,6 +42,7 @@ test "invalid text is refused" {
 test "only the version's own encodings are written" {
   expect encode(:v2_3, "né") == [0, 'n', 0xe9]
   expect encode(:v2_3, "n€") == [1, 0xff, 0xfe, 'n', 0, 0xac, 0x20]
+  expect encode(:v2_3, "\u{92}") == [1, 0xff, 0xfe, 0x92, 0]
   expect encode(:v2_4, "né") == [3, 'n', 0xc3, 0xa9]
 }
 
@@ -65,7 +66,10 @@ fn terminated_bodies(text: Str) -> List<List<u8>> {
     [2] + big_endian,
     concat([[3], text, [0]]),
   ]
-  if units.all(unit => unit <= 0xff) { bodies.push([0] + units.map(unit => u8(unit))) }
+  if units.all(unit => unit is 0..=0x7f | 0x81 | 0x8d | 0x8f | 0x90 | 0x9d | 0xa0..=0xff) {
+    bodies.push([0] + units.map(unit => u8(unit)))
+  }
+
   bodies
 }
 
