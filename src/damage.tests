@@ -1,6 +1,7 @@
 // Damages each byte of some good tags, to see that damage is never taken for a good tag.
 import ./edits { Changes, Edit, NewChapter, Notes }
 import ./episodes
+import ./helpers { id }
 import ./ids { Id }
 import ./leading_tags
 import ./links
@@ -88,11 +89,10 @@ test "with any one byte of the following tags changed, they're allowed just as t
 test "with any one byte changed, an edit gives the model's bytes or is refused with it" {
   set_time_limit(120s)
   good = each(Sample.all).file()
-  id = Id.read("a") else panic("a valid ID")
   wanted: Edit = each(
     Edit.add(NewChapter { start: 1, end: 2 }),
-    Edit.set(id, Changes { end: 5, title: "Zoë" }),
-    Edit.remove(id),
+    Edit.set(id("a"), Changes { end: 5, title: "Zoë" }),
+    Edit.remove(id("a")),
     Edit.import(Notes { lines: show_notes.parse("0:00.001 Zoë\n0:01 A\n0:02-0:03 New", none) }),
   )
   for position in 0..good.size - audio().size {
@@ -168,7 +168,7 @@ test "no byte that's changed elsewhere makes a new title cost a picture or a lin
   nested = concat([old_title, kept[0], old_title, kept[1]])
   owner = each(chap(major, "a", 0, 1, nested), ctoc(major, "a", "", nested))
   good = tag(major, owner) + audio()
-  wanted: Edit = :set(Id.read("a") else panic("a valid ID"), Changes { title: "New" })
+  wanted: Edit = :set(id("a"), Changes { title: "New" })
   expect episodes.apply(good, wanted).file != good
   for position in 0..good.size - audio().size {
     var file = copy good

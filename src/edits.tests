@@ -1,14 +1,14 @@
-import ./frames
+import ./helpers { id, outline_in }
 import ./samples { chap, ctoc, frame, picture, title, zeros }
 
-fn id(name: Str) -> Id { Id.read(name) else panic("a valid ID") }
-
-// Makes an edit to the frames of a 2.4 tag, and returns the chapter frames that it leaves.
-fn edited(stored: [u8], wanted: Edit) -> List<u8> {
-  var outline = outlines.read(:v2_4, frames.read(:v2_4, stored, "the tag").frames)
-  _ = apply(edit outline, wanted)
-  outline.to_frames().flat_map(frame => frame.bytes)
+// Makes an edit to the frames of a 2.4 tag, and returns its report and the frames that it leaves.
+fn applied(stored: [u8], wanted: Edit) -> (Text, List<u8>) {
+  var outline = outline_in(stored)
+  report = apply(edit outline, wanted)
+  (report, outline.to_frames().flat_map(frame => frame.bytes))
 }
+
+fn edited(stored: [u8], wanted: Edit) -> List<u8> { applied(stored, wanted).1 }
 
 fn two_chapters() -> List<u8> { chap(4, "a", 10, 20) + chap(4, "b", 30, 40) }
 
@@ -151,11 +151,8 @@ test "an emptied table stays if it holds an unrecognized frame" {
 
 // ## Imports
 
-// Makes an import into the frames of a 2.4 tag, and returns its report and the frames it leaves.
 fn imported(stored: [u8], notes: Str, toc: Id? = none) -> (Text, List<u8>) {
-  var outline = outlines.read(:v2_4, frames.read(:v2_4, stored, "the tag").frames)
-  report = apply(edit outline, :import(Notes { lines: show_notes.parse(notes, none), toc }))
-  (report, outline.to_frames().flat_map(frame => frame.bytes))
+  applied(stored, :import(Notes { lines: show_notes.parse(notes, none), toc }))
 }
 
 test "a chapter that's taken over keeps all but what its line changes" {
@@ -276,12 +273,7 @@ test "of chapters that would lose a frame or might misplace it, the first in the
 
 // ## Shifts
 
-// Shifts the frames of a 2.4 tag, and returns the report and the frames that are left.
-fn shifted(stored: [u8], shift: Shift) -> (Text, List<u8>) {
-  var outline = outlines.read(:v2_4, frames.read(:v2_4, stored, "the tag").frames)
-  report = apply(edit outline, :shift(shift))
-  (report, outline.to_frames().flat_map(frame => frame.bytes))
-}
+fn shifted(stored: [u8], shift: Shift) -> (Text, List<u8>) { applied(stored, :shift(shift)) }
 
 test "an insert moves what comes after it, and lengthens a chapter that spans it" {
   (was, now) = each(

@@ -1,14 +1,18 @@
 import ./edits { Changes, NewChapter }
-import ./ids { Id }
+import ./helpers { id }
 import ./model
 import ./samples { audio, chap, ctoc, frame, picture, tag, title, zeros }
 import ./subframes { Subframes }
 
 // Adds a chapter whose frame takes up 28 bytes.
 fn grown(file: [u8]) -> List<u8> {
-  id = Id.read("z") else panic("a valid ID")
   rewrite(file, (edit outline) => {
-    outline.chapters.push(elements.Chapter { id, start: 8, end: 9, subframes: Subframes() })
+    outline.chapters.push(elements.Chapter {
+      id: id("z"),
+      start: 8,
+      end: 9,
+      subframes: Subframes(),
+    })
   })
 }
 
@@ -90,15 +94,13 @@ data ModelChapter { name: Name, start: Time, end: Time, title_size: u8, has_pict
 // A title's size is all that's generated, since that is what the two versions write differently.
 fn text_of(size: u8) -> Text { "t".repeat(size) }
 
-fn Name.id(self) -> Id { Id.read(@name) else panic("a valid ID") }
-
 fn Step.to_edit(self) -> edits.Edit {
   match self {
     :add(name, start, end, size) =>
-      :add(NewChapter { start, end, title: text_of(size), id: name.id() })
-    :move(name, start) => :set(name.id(), Changes { start })
-    :retitle(name, size) => :set(name.id(), Changes { title: text_of(size) })
-    :remove(name) => :remove(name.id())
+      :add(NewChapter { start, end, title: text_of(size), id: id(name.name) })
+    :move(name, start) => :set(id(name.name), Changes { start })
+    :retitle(name, size) => :set(id(name.name), Changes { title: text_of(size) })
+    :remove(name) => :remove(id(name.name))
   }
 }
 

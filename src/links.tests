@@ -1,11 +1,7 @@
-import ./frames
+import ./helpers { id, outline_in }
 import ./samples { chap, ctoc }
 
-fn traced(stored: [List<u8>]) -> Starts {
-  trace(outlines.read(:v2_3, frames.read(:v2_3, stored.flat_map(f => f), "the tag").frames))
-}
-
-fn Starts.named(self, name: Str) -> Int { @of(Id.read(name) else panic("a valid ID")) }
+fn traced(stored: [List<u8>]) -> Starts { trace(outline_in(stored.flat_map(f => f), :v2_3)) }
 
 test "a table starts with the earliest chapter under it" {
   starts = traced([
@@ -15,13 +11,13 @@ test "a table starts with the earliest chapter under it" {
     chap(3, "late", 50, 60),
     chap(3, "early", 20, 30),
   ])
-  expect ["toc", "part", "late", "empty"].map(name => starts.named(name)) == [20, 20, 50, no_start]
+  expect ["toc", "part", "late", "empty"].map(name => starts.of(id(name))) == [20, 20, 50, no_start]
 }
 
 test "tables may nest to any depth" {
   var stored: List<List<u8>> = [chap(3, "t0", 7, 8)]
   for level in 0..5000 { stored.push(ctoc(3, "t{level + 1}", "t{level}")) }
-  expect traced(stored).named("t5000") == 7
+  expect traced(stored).of(id("t5000")) == 7
 }
 
 test "broken links are explained" {

@@ -1,9 +1,7 @@
-import ./frames
+import ./helpers { outline_in }
 import ./samples { chap, ctoc, title }
 
-fn listed(stored: [u8]) -> Text {
-  format(outlines.read(:v2_4, frames.read(:v2_4, stored, "the tag").frames))
-}
+fn listed(stored: [u8]) -> Text { format(outline_in(stored)) }
 
 test "a very long ID is shown whole, and doesn't widen the other rows" {
   long = "x".repeat(5000)

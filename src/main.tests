@@ -3,6 +3,7 @@ import server/scenarios {
   CommandResult, check_all_or_nothing, check_concurrent, read_file_bytes, run_command,
   start_command, write_file,
 }
+import ./helpers { id }
 import ./model
 import ./model_edits
 import ./samples { audio, chap, ctoc, frame, number, picture, tag, title, zeros }
@@ -193,9 +194,9 @@ table Use | arguments: Str {
 // What the model says that `file` should hold after the command, or none if it should be refused.
 fn Use.expected(self, file: [u8]) -> List<u8>? {
   wanted: Edit = match self {
-    :add => :add(edits.NewChapter { start: 30_000, end: 40_000, id: Id.read("ad") })
-    :set => :set(try Id.read("ch1"), edits.Changes { title: "Hello" })
-    :remove => :remove(try Id.read("ch2"))
+    :add => :add(edits.NewChapter { start: 30_000, end: 40_000, id: id("ad") })
+    :set => :set(id("ch1"), edits.Changes { title: "Hello" })
+    :remove => :remove(id("ch2"))
     :import => :import(edits.Notes { lines: show_notes.parse(new_notes, none) })
     :insert => :shift(:insert(20_000, 5000))
     :cut => :shift(:cut(0, 70_000))

@@ -1,11 +1,10 @@
-import ./frames
-import ./outlines
+import ./helpers { outline_in }
 import ./samples { chap, title }
 
 // Each chapter is its start in seconds and its title. Returns -1 for a line that takes none.
 fn paired(notes: Str, stored: [(Int, Str)]) -> List<Int> {
   bytes = stored.flat_map(((start, text)) => chap(4, "c", 1000 * start, 0, title(4, text)))
-  chapters = outlines.read(:v2_4, frames.read(:v2_4, bytes, "the tag").frames).chapters
+  chapters = outline_in(bytes).chapters
   pair(show_notes.parse(notes, 0), chapters).map(chosen => Int(chosen else -1))
 }
 

@@ -2,6 +2,7 @@
 import random { Rng }
 import ./edits { Changes, Edit, NewChapter, Notes, Shift }
 import ./episodes
+import ./helpers
 import ./ids { Id }
 import ./model { Episode, Raw }
 import ./model_edits { exported_title }
@@ -106,9 +107,7 @@ fn drawn_file(edit rng: Rng) -> List<u8> {
   tag(major, extended + stored.flat_map(bytes => bytes) + zeros(padding), flags) + audio()
 }
 
-fn drawn_id(edit rng: Rng, names: [Text]) -> Id {
-  Id.read(pick(edit rng, names)) else panic("a valid ID")
-}
+fn drawn_id(edit rng: Rng, names: [Text]) -> Id { helpers.id(pick(edit rng, names)) }
 
 fn sometimes<T>(edit rng: Rng, take value: T) -> T? {
   if rng.below(2) == 0 { value } else { none }
@@ -135,14 +134,20 @@ fn drawn_edit(edit rng: Rng) -> Edit {
   }
 }
 
-test "any run of edits on any good file matches the model, byte for byte" (seed: u64) {
-  set_time_limit(120s)
+// Makes a run of edits on each of some drawn files, and expects the model's bytes after each edit.
+// `next_edit` is given the file as it is by then.
+fn expect_runs_match_model(
+  seed: u64,
+  files: Int,
+  steps: Int,
+  next_edit: fn(edit Rng, [u8]) -> Edit,
+) {
   var rng = random.new(seed), changes = 0
-  for _ in 0..20 {
+  for _ in 0..files {
     var file = drawn_file(edit rng)
-    for _ in 0..10 {
+    for _ in 0..steps {
       expect model.parse(file) is not none
-      wanted = drawn_edit(edit rng)
+      wanted = next_edit(edit rng, file)
       after = some(episodes.apply(file, wanted).file) catch _ { none }
       expect (wanted, after) == (wanted, model_edits.edited(file, wanted))
       if after is some(next) and next != file {
@@ -154,6 +159,11 @@ test "any run of edits on any good file matches the model, byte for byte" (seed:
 
   // Agreeing on refusals alone would show little.
   expect changes >= 10
+}
+
+test "any run of edits on any good file matches the model, byte for byte" (seed: u64) {
+  set_time_limit(120s)
+  expect_runs_match_model(seed, files: 20, steps: 10, (edit rng, _) => drawn_edit(edit rng))
 }
 
 // ## Imports
@@ -188,21 +198,9 @@ fn drawn_notes(edit rng: Rng, episode: Episode) -> Notes {
 
 test "any run of imports on any good file matches the model, byte for byte" (seed: u64) {
   set_time_limit(120s)
-  var rng = random.new(seed), changes = 0
-  for _ in 0..30 {
-    var file = drawn_file(edit rng)
-    for _ in 0..4 {
-      wanted: Edit = :import(drawn_notes(edit rng, parsed(file)))
-      after = some(episodes.apply(file, wanted).file) catch _ { none }
-      expect (wanted, after) == (wanted, model_edits.edited(file, wanted))
-      if after is some(next) and next != file {
-        changes += 1
-        file = next
-      }
-    }
-  }
-
-  expect changes >= 10
+  expect_runs_match_model(seed, files: 30, steps: 4, (edit rng, file) => {
+    :import(drawn_notes(edit rng, parsed(file)))
+  })
 }
 
 fn headings(episode: Episode) -> Map<List<u8>, (Int, Int, Text)> {
@@ -270,28 +268,15 @@ fn drawn_shift(edit rng: Rng) -> Shift {
 
 test "any run of shifts on any good file matches the model, byte for byte" (seed: u64) {
   set_time_limit(120s)
-  var rng = random.new(seed), changes = 0
-  for _ in 0..40 {
-    var file = drawn_file(edit rng)
-    for _ in 0..4 {
-      // Some stretches take times to the largest, or just past it.
-      (at, long) = (u32(rng.below(8)), u32(0xffff_ffff - rng.below(10)))
-      wanted: Edit = :shift(match rng.below(8) {
-        0 => :insert(at, long)
-        1 => :cut(at, long)
-        else => drawn_shift(edit rng)
-      })
-
-      after = some(episodes.apply(file, wanted).file) catch _ { none }
-      expect (wanted, after) == (wanted, model_edits.edited(file, wanted))
-      if after is some(next) and next != file {
-        changes += 1
-        file = next
-      }
-    }
-  }
-
-  expect changes >= 10
+  expect_runs_match_model(seed, files: 40, steps: 4, (edit rng, _) => {
+    // Some stretches take times to the largest, or just past it.
+    (at, long) = (u32(rng.below(8)), u32(0xffff_ffff - rng.below(10)))
+    :shift(match rng.below(8) {
+      0 => :insert(at, long)
+      1 => :cut(at, long)
+      else => drawn_shift(edit rng)
+    })
+  })
 }
 
 // Edits a show as an audio editor would. Its milliseconds are numbered, and new ones are none.

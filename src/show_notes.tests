@@ -1,12 +1,9 @@
-import ./frames
-import ./outlines
+import ./helpers { outline_in }
 import ./samples { chap, title }
 
-fn chapters_in(stored: [u8]) -> List<Chapter> {
-  outlines.read(:v2_4, frames.read(:v2_4, stored, "the tag").frames).chapters
+fn exported(stored: [u8], is_plain: Bool = false) -> Text {
+  format(outline_in(stored).chapters, is_plain)
 }
-
-fn exported(stored: [u8], is_plain: Bool = false) -> Text { format(chapters_in(stored), is_plain) }
 
 test "an end is printed unless the next line starts there" {
   stored = concat([
@@ -175,7 +172,7 @@ test "whatever is printed reads back with the same times and titles" (
     chap(4, "c", Int(start) % spread, Int(end) % spread, title(4, text))
   }) + chap(4, "c", 1, 1)
 
-  expected = chapters_in(stored).sorted_by(chapter => chapter.start).map(chapter => {
+  expected = outline_in(stored).chapters.sorted_by(chapter => chapter.start).map(chapter => {
     (Int(chapter.start), Int(chapter.end), tidied(chapter.subframes.title))
   })
 
