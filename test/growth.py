@@ -2,9 +2,10 @@
 """Checks that the built program, $PROGRAM, doesn't pay for a long field once for each frame."""
 import os
 import resource
-import struct
 import subprocess
 from pathlib import Path
+
+from id3 import AUDIO, chap, ctoc, frame, tag
 
 LONG = 2_000_000
 MANY = 50_000
@@ -21,36 +22,22 @@ COMMANDS = [
 ]
 
 
-def frame(name, body):
-    return name + struct.pack(">IH", len(body), 0) + body
-
-
-def chapter(name, nested=b""):
-    return frame(b"CHAP", name + b"\0" + bytes(8) + b"\xff" * 8 + nested)
-
-
-def table(name, entries, nested=b"", flags=1):
-    listed = b"".join(entry + b"\0" for entry in entries)
-    return frame(b"CTOC", name + bytes([0, flags, len(entries)]) + listed + nested)
-
-
 def episode(length, count):
     """Has each field that can be long with this length, and `count` of each thing that repeats."""
-    others = frame(b"APIC", b"p" * length) + frame(b"PRIV", b"x") * count
-    titles = frame(b"TIT2", b"\0" + b"x" * length) + frame(b"TIT2", b"\0x") * count
+    others = frame(3, b"APIC", b"p" * length) + frame(3, b"PRIV", b"x") * count
+    titles = frame(3, b"TIT2", b"\0" + b"x" * length) + frame(3, b"TIT2", b"\0x") * count
     nested = titles + others + bytes(length)
     long_id = b"c" * length
     body = b"".join([
         others,
-        table(b"t" * length, [b"a", long_id], nested, flags=3),
-        *(table(b"t%d" % n, [b"a", b"ch%d" % n]) for n in range(count)),
-        chapter(b"a", nested),
-        chapter(long_id, nested),
-        *(chapter(b"ch%d" % n) for n in range(count)),
+        ctoc(3, b"t" * length, [b"a", long_id], nested),
+        *(ctoc(3, b"t%d" % n, [b"a", b"ch%d" % n], flags=1) for n in range(count)),
+        chap(3, b"a", 0, 0, nested),
+        chap(3, long_id, 0, 0, nested),
+        *(chap(3, b"ch%d" % n, 0, 0) for n in range(count)),
         bytes(length),
     ])
-    size = bytes(len(body) >> shift & 127 for shift in (21, 14, 7, 0))
-    return b"ID3\3\0\0" + size + body + b"\xff\xfb"
+    return tag(3, body) + AUDIO
 
 
 def cpu_seconds_so_far():

@@ -8,8 +8,9 @@ import socket
 import subprocess
 from pathlib import Path
 
+from id3 import AUDIO
+
 EPISODE = Path("episode.mp3")
-AUDIO = b"\xff\xfb" + bytes(100)
 FILE_SIZE_LIMIT = 1_000_000
 
 # A report that names it is more than a pipe holds, so it can be lost halfway through.
