@@ -6,7 +6,7 @@ import server/scenarios {
 import ./helpers { id }
 import ./model
 import ./model_edits
-import ./samples { audio, chap, ctoc, frame, number, picture, tag, title, zeros }
+import ./samples { audio, chap, ctoc, frame, link, number, picture, tag, title, zeros }
 
 // For `episode`, these change one chapter, remove none and add one.
 const new_notes = "0:00 Intro\n0:30 Ad\n1:01.5-1:00:00 Guest\n"
@@ -35,6 +35,26 @@ fn episode(major: Int) -> List<u8> {
 
 fn refused(message: Str) -> CommandResult {
   CommandResult { exit_code: 1, stderr: "chapters: {message}\n" }
+}
+
+// Expects that the command only prints a message with each of `words`, and leaves ep.mp3 alone.
+fn expect_refused(arguments: Str, words: [Str], input: Str = "", exit_code: Int = 1) {
+  before = read_file_bytes("ep.mp3") else panic("the file is there")
+  ran = run_command(arguments, input)
+  expect (arguments, Int(ran.exit_code), ran.stdout) == (arguments, exit_code, "")
+  expect words.all(word => ran.stderr.contains(word)) and read_file_bytes("ep.mp3") == before
+}
+
+// Expects that the edit prints `report`, and leaves the audio as it was.
+fn expect_saved(arguments: Str, report: Str, input: Str = "") {
+  expect run_command(arguments, input) == CommandResult { stdout: "{report}\n" }
+  expect read_file_bytes("ep.mp3") is some(after) and after.ends_with(audio())
+}
+
+// A chapter whose byte offsets are 0, as some taggers write them. That's before the audio, so they
+// have to stay when the audio moves, and only go when a time changes.
+fn zeroed_chap(major: Int, name: Str, start: Int, end: Int, nested: [u8]) -> List<u8> {
+  chap(major, name, start, end, nested, offsets: (0, 0))
 }
 
 test "list shows the chapters by time, and then the tables" with scenarios {
@@ -245,34 +265,29 @@ test "a file with any one byte changed is edited as the model says, or left alon
 
 // ## Tags that follow the first
 
-fn intro(major: Int, offsets: (Int, Int) = (0, 0)) -> List<u8> {
-  ctoc(major, "toc", "a") + chap(major, "a", 0, 10_000, title(major, "Intro"), offsets)
-}
-
-// Expects that the command is refused for another tag, and that ep.mp3 still holds `file`.
-fn expect_another_tag(arguments: Str, file: [u8]) {
-  ran = run_command(arguments)
-  expect (arguments, ran.exit_code, ran.stdout) == (arguments, 1, "")
-  expect ran.stderr.contains("another tag") and read_file_bytes("ep.mp3") == file
+fn intro(major: Int) -> List<u8> {
+  ctoc(major, "toc", "a") + zeroed_chap(major, "a", 0, 10_000, title(major, "Intro"))
 }
 
 test "chapters in a second tag stop list and add" with scenarios {
-  file = concat([tag(3, title(3, "Episode 7")), tag(3, intro(3, offsets: (102, 0))), "the audio"])
+  // The chapter's start offset points to the audio, which an edit of the first tag would move.
+  outline = ctoc(3, "toc", "a") + chap(3, "a", 0, 10_000, title(3, "Intro"), offsets: (102, 0))
+  file = tag(3, title(3, "Episode 7")) + tag(3, outline) + audio()
   with_episode(file, () => {
-    expect_another_tag("list ep.mp3", file)
-    expect_another_tag("add ep.mp3 --start 10 --end 20", file)
+    expect_refused("list ep.mp3", ["another tag"])
+    expect_refused("add ep.mp3 --start 10 --end 20", ["another tag"])
   })
 }
 
 test "chapters in a third tag, after a footer, stop remove" with scenarios {
   second = tag(4, title(4, "Episode 7"), flags: 0x10)
-  file = concat([tag(3, intro(3) + zeros(8)), second, tag(4, intro(4)), "the audio"])
-  with_episode(file, () => expect_another_tag("remove ep.mp3 a", file))
+  file = concat([tag(3, intro(3) + zeros(8)), second, tag(4, intro(4)), audio()])
+  with_episode(file, () => expect_refused("remove ep.mp3 a", ["another tag"]))
 }
 
 test "a second tag that's cut short stops set" with scenarios {
   file = tag(4, intro(4)) + tag(3, title(3, "Episode 7") + intro(3))[..34]
-  with_episode(file, () => expect_another_tag("set ep.mp3 a --title Hello", file))
+  with_episode(file, () => expect_refused("set ep.mp3 a --title Hello", ["another tag"]))
 }
 
 test "the refusal says where the other tag is, and what's wrong with it" with scenarios {
@@ -292,7 +307,7 @@ test "the refusal says where the other tag is, and what's wrong with it" with sc
 }
 
 test "a second tag that only mentions chapters is kept" with scenarios {
-  rest = concat([tag(4, title(4, "CHAP and CTOC") + zeros(6)), "the audio"])
+  rest = concat([tag(4, title(4, "CHAP and CTOC") + zeros(6)), audio()])
   expected = """
     ID3v2.3 tag with 2 chapters
 
@@ -313,10 +328,10 @@ test "a second tag that only mentions chapters is kept" with scenarios {
 }
 
 test "a second tag that's ID3v2.2 is kept" with scenarios {
-  rest = concat([tag(2, concat(["TT2", [0, 0, 4, 0], "Ep7"])), "the audio"])
+  rest = concat([tag(2, concat(["TT2", [0, 0, 4, 0], "Ep7"])), audio()])
   with_episode(tag(3, intro(3)) + rest, () => {
     expect run_command("set ep.mp3 a --title Hello") == CommandResult { stdout: "updated a\n" }
-    body = ctoc(3, "toc", "a") + chap(3, "a", 0, 10_000, title(3, "Hello"), offsets: (0, 0))
+    body = ctoc(3, "toc", "a") + zeroed_chap(3, "a", 0, 10_000, title(3, "Hello"))
     expect read_file_bytes("ep.mp3") == tag(3, body) + rest
   })
 }
@@ -404,7 +419,7 @@ test "every command is refused just when a following tag may hold chapters" (
   rest = harmless.flat_map(other => other.holding([])) + next.bytes(layout)
   with_episode(first + rest, () => {
     if next.is_refused {
-      expect_another_tag(use.arguments, first + rest)
+      expect_refused(use.arguments, ["another tag"])
     } else {
       write_file("alone.mp3", first)
       expect run_command(use.arguments) == run_command(use.arguments.replace("ep.mp3", "alone.mp3"))
@@ -416,7 +431,7 @@ test "every command is refused just when a following tag may hold chapters" (
 test "another tag's chapters are reported whatever is wrong with the first tag" with scenarios {
   first = each(tag(3, ctoc(3, "toc", "gone")), tag(3, zeros(1) + intro(3)), tag(3, [], flags: 0x80))
   file = first + tag(4, intro(4)) + audio()
-  with_episode(file, () => for use in Use.all { expect_another_tag(use.arguments, file) })
+  with_episode(file, () => for use in Use.all { expect_refused(use.arguments, ["another tag"]) })
 }
 
 // ## Show notes
@@ -444,15 +459,13 @@ test "export refuses a broken link before it prints anything" with scenarios {
 }
 
 test "notes from a file become chapters, which export prints" with scenarios {
-  with_episode(concat([tag(3, title(3, "Episode 1")), "the audio"]), () => {
+  with_episode(tag(3, title(3, "Episode 1")) + audio(), () => {
     write_file(
       "notes.txt",
       "\u{feff}00:00 Intro\r\n\r\n(1:30.5) – Talking to Zoë\r\n  [20:00-20:30]\tAd\r\n"
         + "62:03 - 10 things we learned \r\n",
     )
-    expect run_command("import ep.mp3 notes.txt --end 1:10:00")
-      == CommandResult { stdout: "4 added, 0 changed, 0 removed\n" }
-    expect read_file_bytes("ep.mp3") is some(after) and after.ends_with("the audio")
+    expect_saved("import ep.mp3 notes.txt --end 1:10:00", "4 added, 0 changed, 0 removed")
     expect run_command("export ep.mp3") == CommandResult {
       stdout: "0:00 Intro\n1:30.500 Talking to Zoë\n20:00-20:30 Ad\n"
         + "1:02:03-1:10:00 10 things we learned\n",
@@ -466,17 +479,13 @@ test "notes from a file become chapters, which export prints" with scenarios {
 
 fn latin_1_title(text: Str) -> List<u8> { frame(4, "TIT2", concat([[0], text])) }
 
-fn link() -> List<u8> {
-  frame(4, "WXXX", concat([zeros(2), "https://example.com/news"]))
-}
-
 test "notes on standard input add, change and remove chapters, or are refused" with scenarios {
   body = concat([
     ctoc(4, "toc", "intro news ch1 outro", latin_1_title("Contents")),
-    chap(4, "intro", 0, 10_000, latin_1_title("Intro"), offsets: (0, 0)),
-    chap(4, "news", 10_000, 20_000, latin_1_title("News") + link(), offsets: (0, 0)),
-    chap(4, "ch1", 20_000, 30_000, latin_1_title("Old ad"), offsets: (0, 0)),
-    chap(4, "outro", 30_000, 70_000, latin_1_title("Otro"), offsets: (0, 0)),
+    zeroed_chap(4, "intro", 0, 10_000, latin_1_title("Intro")),
+    zeroed_chap(4, "news", 10_000, 20_000, latin_1_title("News") + link(4)),
+    zeroed_chap(4, "ch1", 20_000, 30_000, latin_1_title("Old ad")),
+    zeroed_chap(4, "outro", 30_000, 70_000, latin_1_title("Otro")),
   ])
   expected = """
     ID3v2.4 tag with 4 chapters
@@ -491,12 +500,12 @@ test "notes on standard input add, change and remove chapters, or are refused" w
     toc    top-level, ordered  Contents  intro ch2 news outro
 
     """
-  with_episode(concat([tag(4, body), "the audio"]), () => {
+  with_episode(tag(4, body) + audio(), () => {
     expect run_command("import ep.mp3 -", "0:00 Intro\n0:10 Sponsor\n0:15 News\n0:30-1:10 Outro\n")
       == CommandResult { stdout: "1 added, 2 changed, 1 removed\n" }
     expect run_command("list ep.mp3") == CommandResult { stdout: expected }
     after = read_file_bytes("ep.mp3") else panic("the file is still there")
-    expect after.contains(link()) and after.ends_with("the audio")
+    expect after.contains(link(4)) and after.ends_with(audio())
 
     (notes, reason) = each(
       ("0:00 Intro\n0:10-1:10 Sponsor\n", "news"),
@@ -504,64 +513,60 @@ test "notes on standard input add, change and remove chapters, or are refused" w
       ("0:00 Intro\n0:15 News\n", "--end"),
       ("", "no chapters"),
     )
-    ran = run_command("import ep.mp3 -", notes)
-    expect (ran.exit_code, ran.stdout) == (1, "") and ran.stderr.contains(reason)
-    expect read_file_bytes("ep.mp3") == after
+    expect_refused("import ep.mp3 -", [reason], notes)
   })
-}
-
-// Expects that the import is refused for the chapter `id`, and leaves the file alone.
-fn expect_import_refused(notes: Str, id: Str) {
-  before = read_file_bytes("ep.mp3")
-  ran = run_command("import ep.mp3 -", notes)
-  expect (ran.exit_code, ran.stdout) == (1, "") and read_file_bytes("ep.mp3") == before
-  expect ran.stderr.contains("chapter {id},") and ran.stderr.contains("set or remove it first")
 }
 
 test "a line that only shares its start with a chapter doesn't get its link" with scenarios {
   body = concat([
     ctoc(3, "toc", "intro promo talk"),
-    chap(3, "intro", 0, 20_000, title(3, "Intro"), offsets: (0, 0)),
-    chap(3, "promo", 20_000, 30_000, title(3, "Sponsor") + link(), offsets: (0, 0)),
-    chap(3, "talk", 30_000, 70_000, title(3, "Talk"), offsets: (0, 0)),
+    zeroed_chap(3, "intro", 0, 20_000, title(3, "Intro")),
+    zeroed_chap(3, "promo", 20_000, 30_000, title(3, "Sponsor") + link(3)),
+    zeroed_chap(3, "talk", 30_000, 70_000, title(3, "Talk")),
   ])
-  with_episode(concat([tag(3, body), "the audio"]), () => {
-    expect_import_refused("0:00 Intro\n0:20-1:00 Interview\n", "promo")
+  with_episode(tag(3, body) + audio(), () => {
+    expect_refused(
+      "import ep.mp3 -",
+      ["chapter promo,", "set or remove it first"],
+      "0:00 Intro\n0:20-1:00 Interview\n",
+    )
   })
 }
 
 test "a repeated title only carries a link if each of its chapters has a line" with scenarios {
   body = concat([
     ctoc(3, "toc", "intro ad1 talk ad2"),
-    chap(3, "intro", 0, 10_000, title(3, "Intro") + link(), offsets: (0, 0)),
-    chap(3, "ad1", 10_000, 20_000, title(3, "Ad") + link(), offsets: (0, 0)),
-    chap(3, "talk", 20_000, 30_000, title(3, "Talk"), offsets: (0, 0)),
-    chap(3, "ad2", 30_000, 70_000, title(3, "Ad"), offsets: (0, 0)),
+    zeroed_chap(3, "intro", 0, 10_000, title(3, "Intro") + link(3)),
+    zeroed_chap(3, "ad1", 10_000, 20_000, title(3, "Ad") + link(3)),
+    zeroed_chap(3, "talk", 20_000, 30_000, title(3, "Talk")),
+    zeroed_chap(3, "ad2", 30_000, 70_000, title(3, "Ad")),
   ])
-  with_episode(concat([tag(3, body), "the audio"]), () => {
-    expect_import_refused("0:00 Intro\n0:10 Talk\n0:20-1:00 Ad\n", "ad1")
+  with_episode(tag(3, body) + audio(), () => {
+    expect_refused(
+      "import ep.mp3 -",
+      ["chapter ad1,", "set or remove it first"],
+      "0:00 Intro\n0:10 Talk\n0:20-1:00 Ad\n",
+    )
 
     expect run_command("import ep.mp3 -", "0:00-0:10 Welcome\n0:15 Ad\n0:25 Talk\n0:35-1:15 Ad\n")
       == CommandResult { stdout: "0 added, 4 changed, 0 removed\n" }
     after = read_file_bytes("ep.mp3") else panic("the file is still there")
-    expect after.contains(chap(3, "ad1", 15_000, 25_000, title(3, "Ad") + link()))
-    expect after.ends_with("the audio")
+    expect after.contains(chap(3, "ad1", 15_000, 25_000, title(3, "Ad") + link(3)))
+    expect after.ends_with(audio())
   })
 }
 
 test "pasted notes are read line by line, with their ranges" with scenarios {
   body = concat([
     ctoc(3, "toc", "a b c"),
-    chap(3, "a", 0, 10_000, title(3, "Intro"), offsets: (0, 0)),
-    chap(3, "b", 10_000, 20_000, title(3, "Ad"), offsets: (0, 0)),
-    chap(3, "c", 20_000, 70_000, title(3, "Talk"), offsets: (0, 0)),
+    zeroed_chap(3, "a", 0, 10_000, title(3, "Intro")),
+    zeroed_chap(3, "b", 10_000, 20_000, title(3, "Ad")),
+    zeroed_chap(3, "c", 20_000, 70_000, title(3, "Talk")),
   ])
   notes = "0:00 Intro\u{2028}0:10 - 0:15 Ad\u{2029}(0:20 – 0:25) Talk\n0:30—0:35 - 3:16 verse\n"
     + "[0:40] - 4:20 song\n0:50 5:00 news\n1:00 - 10 things\n"
-  with_episode(concat([tag(3, body), "the audio"]), () => {
-    expect run_command("import ep.mp3 - --end 1:10", notes)
-      == CommandResult { stdout: "4 added, 2 changed, 0 removed\n" }
-    expect read_file_bytes("ep.mp3") is some(after) and after.ends_with("the audio")
+  with_episode(tag(3, body) + audio(), () => {
+    expect_saved("import ep.mp3 - --end 1:10", "4 added, 2 changed, 0 removed", notes)
     expect run_command("export ep.mp3") == CommandResult {
       stdout: "0:00 Intro\n0:10-0:15 Ad\n0:20-0:25 Talk\n0:30-0:35 3:16 verse\n0:40 4:20 song\n"
         + "0:50 5:00 news\n1:00-1:10 10 things\n",
@@ -571,14 +576,14 @@ test "pasted notes are read line by line, with their ranges" with scenarios {
 
 test "importing an export changes nothing, however odd the chapters are" with scenarios {
   body = concat([
-    chap(3, "z", 30_000, 20_000, title(3, "- aside"), offsets: (0, 0)),
-    chap(3, "a", 0, 30_000, title(3, " Two\nlines "), offsets: (0, 0)),
-    chap(3, "b", 10_000, 30_000, link(), offsets: (0, 0)),
+    zeroed_chap(3, "z", 30_000, 20_000, title(3, "- aside")),
+    zeroed_chap(3, "a", 0, 30_000, title(3, " Two\nlines ")),
+    zeroed_chap(3, "b", 10_000, 30_000, link(3)),
   ])
   notes = "0:00-0:30 Two lines\n0:10\n0:30-0:20 - - aside\n"
 
   // No edit could be saved to a tag that's unsynchronised.
-  file = concat([tag(3, body, flags: each(0, 0x80)), "the audio"])
+  file = tag(3, body, flags: each(0, 0x80)) + audio()
   with_episode(file, () => {
     expect run_command("export ep.mp3") == CommandResult { stdout: notes }
     expect run_command("import ep.mp3 -", notes)
@@ -591,13 +596,13 @@ test "Windows punctuation is exported, and is kept as it's stored" with scenario
   windows = frame(4, "TIT2", concat([[0], "Caf", [0xe9, 0x97, 0x93], "Ol", [0xe9, 0x85, 0x94]]))
   body = concat([
     ctoc(4, "toc", "a b c d"),
-    chap(4, "a", 0, 10_000, windows, offsets: (0, 0)),
-    chap(4, "b", 10_000, 20_000, title(4, "Two\u{2028}lines"), offsets: (0, 0)),
-    chap(4, "c", 20_000, 30_000, latin_1_title("-0:25"), offsets: (0, 0)),
-    chap(4, "d", 30_000, 70_000, latin_1_title("3:16 verse"), offsets: (0, 0)),
+    zeroed_chap(4, "a", 0, 10_000, windows),
+    zeroed_chap(4, "b", 10_000, 20_000, title(4, "Two\u{2028}lines")),
+    zeroed_chap(4, "c", 20_000, 30_000, latin_1_title("-0:25")),
+    zeroed_chap(4, "d", 30_000, 70_000, latin_1_title("3:16 verse")),
   ])
   notes = "0:00 Café—“Olé…”\n0:10 Two lines\n0:20 - -0:25\n0:30-1:10 3:16 verse\n"
-  file = concat([tag(4, body), "the audio"])
+  file = tag(4, body) + audio()
   with_episode(file, () => {
     expect run_command("export ep.mp3") == CommandResult { stdout: notes }
     expect run_command("list ep.mp3").stdout.contains("  Café—“Olé…”\n")
@@ -632,24 +637,18 @@ test "notes that can't be read exit with 3" with scenarios {
 
 // ## Shifts
 
-// Expects that the shift prints `report`, and leaves the audio as it was.
-fn expect_shift(options: Str, report: Str) {
-  expect run_command("shift ep.mp3 {options}") == CommandResult { stdout: "{report}\n" }
-  expect read_file_bytes("ep.mp3") is some(after) and after.ends_with("the audio")
-}
-
 test "an insert lengthens the chapter that spans it, or leaves a gap between two" with scenarios {
   body = concat([
     ctoc(3, "toc", "a b c"),
-    chap(3, "a", 0, 10_000, title(3, "Intro"), offsets: (0, 0)),
-    chap(3, "b", 10_000, 20_000, title(3, "Talk"), offsets: (0, 0)),
-    chap(3, "c", 20_000, 30_000, title(3, "Outro"), offsets: (0, 0)),
+    zeroed_chap(3, "a", 0, 10_000, title(3, "Intro")),
+    zeroed_chap(3, "b", 10_000, 20_000, title(3, "Talk")),
+    zeroed_chap(3, "c", 20_000, 30_000, title(3, "Outro")),
   ])
-  with_episode(concat([tag(3, body), "the audio"]), () => {
-    expect_shift("--at 15 --insert 30", "2 changed, 0 removed")
+  with_episode(tag(3, body) + audio(), () => {
+    expect_saved("shift ep.mp3 --at 15 --insert 30", "2 changed, 0 removed")
     expect run_command("export ep.mp3")
       == CommandResult { stdout: "0:00 Intro\n0:10 Talk\n0:50-1:00 Outro\n" }
-    expect_shift("--at 0:10 --insert 2.5", "2 changed, 0 removed")
+    expect_saved("shift ep.mp3 --at 0:10 --insert 2.5", "2 changed, 0 removed")
     expect run_command("export ep.mp3")
       == CommandResult { stdout: "0:00-0:10 Intro\n0:12.500 Talk\n0:52.500-1:02.500 Outro\n" }
   })
@@ -658,10 +657,10 @@ test "an insert lengthens the chapter that spans it, or leaves a gap between two
 test "a cut shortens, drops and moves chapters, and a bad shift leaves them alone" with scenarios {
   body = concat([
     ctoc(4, "toc", "a b c d"),
-    chap(4, "a", 0, 10_000, title(4, "Intro"), offsets: (0, 0)),
-    chap(4, "b", 10_000, 20_000, title(4, "Ad"), offsets: (0, 0)),
-    chap(4, "c", 20_000, 70_000, title(4, "Talk"), offsets: (0, 0)),
-    chap(4, "d", 70_000, 72_000, title(4, "Outro"), offsets: (0, 0)),
+    zeroed_chap(4, "a", 0, 10_000, title(4, "Intro")),
+    zeroed_chap(4, "b", 10_000, 20_000, title(4, "Ad")),
+    zeroed_chap(4, "c", 20_000, 70_000, title(4, "Talk")),
+    zeroed_chap(4, "d", 70_000, 72_000, title(4, "Outro")),
   ])
   expected = """
     ID3v2.4 tag with 3 chapters
@@ -675,11 +674,10 @@ test "a cut shortens, drops and moves chapters, and a bad shift leaves them alon
     toc    top-level, ordered         a c d
 
     """
-  with_episode(concat([tag(4, body), "the audio"]), () => {
-    expect_shift("--at 8 --cut 14", "3 changed, 1 removed")
+  with_episode(tag(4, body) + audio(), () => {
+    expect_saved("shift ep.mp3 --at 8 --cut 14", "3 changed, 1 removed")
     expect run_command("list ep.mp3") == CommandResult { stdout: expected }
 
-    after = read_file_bytes("ep.mp3")
     for (options, exit_code) in [
       ("--at 0 --insert 1193:02:00", 1),
       ("--at 0 --insert 5 --cut 5", 2),
@@ -688,9 +686,7 @@ test "a cut shortens, drops and moves chapters, and a bad shift leaves them alon
       ("--at 0 --cut -5", 2),
       ("--at 0 --insert 1193:02:47.296", 2),
     ] {
-      ran = run_command("shift ep.mp3 {options}")
-      expect (options, ran.exit_code, ran.stdout) == (options, exit_code, "")
-      expect read_file_bytes("ep.mp3") == after
+      expect_refused("shift ep.mp3 {options}", [], exit_code: exit_code)
     }
   })
 }
@@ -714,10 +710,7 @@ test "a shift refuses a file with no tag that isn't MP3 or AAC" with scenarios {
 
 test "a cut that would lose a picture is refused until its chapter is removed" with scenarios {
   with_episode(episode(4), () => {
-    ran = run_command("shift ep.mp3 --at 1:00 --cut 1:00:00")
-    expect (ran.exit_code, ran.stdout) == (1, "") and ran.stderr.contains("chapter ch2")
-    expect read_file_bytes("ep.mp3") == episode(4)
-
+    expect_refused("shift ep.mp3 --at 1:00 --cut 1:00:00", ["chapter ch2"])
     expect run_command("remove ep.mp3 ch2").exit_code == 0
     expect run_command("shift ep.mp3 --at 1:00 --cut 1:00:00")
       == CommandResult { stdout: "1 changed, 0 removed\n" }
@@ -726,17 +719,10 @@ test "a cut that would lose a picture is refused until its chapter is removed" w
 
 // ## Repeated options
 
-// Expects that the command is a mistake that names `option`, and leaves the file alone.
-fn expect_repeated(arguments: Str, option: Str) {
-  before = read_file_bytes("ep.mp3")
-  ran = run_command(arguments)
-  expect (arguments, ran.exit_code, ran.stdout) == (arguments, 2, "")
-  expect ran.stderr.contains("{option} was given twice") and read_file_bytes("ep.mp3") == before
-}
-
 test "two inserts in one shift are a mistake" with scenarios {
   with_episode(episode(3), () => {
-    expect_repeated("shift ep.mp3 --at 5 --insert 30 --at 40 --insert 10", "--at")
+    arguments = "shift ep.mp3 --at 5 --insert 30 --at 40 --insert 10"
+    expect_refused(arguments, ["--at was given twice"], exit_code: 2)
   })
 }
 
@@ -770,7 +756,10 @@ test "any option of any command is a mistake if it's given twice" with scenarios
           ["{name} 1 {name} 1", "{name}=1 {name} 2"]
         }
 
-        for repeat in repeats { expect_repeated("{command} {repeat}", name) }
+        for repeat in repeats {
+          expect_refused("{command} {repeat}", ["{name} was given twice"], exit_code: 2)
+        }
+
         tried += 1
       }
     }

@@ -31,6 +31,11 @@ pub fn picture(major: Int) -> List<u8> {
   frame(major, "APIC", List.filled_by(300, i => u8.wrap(255 - i)), flags: 0x4000)
 }
 
+// A chapter's web address, which the program doesn't know either.
+pub fn link(major: Int) -> List<u8> {
+  frame(major, "WXXX", concat([zeros(2), "https://example.com/news"]))
+}
+
 pub fn chap(
   major: Int,
   id: Str,
