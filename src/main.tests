@@ -6,7 +6,7 @@ import server/scenarios {
 import ./helpers { id }
 import ./model
 import ./model_edits
-import ./samples { audio, chap, ctoc, frame, picture, tag, title, zeros }
+import ./samples { audio, chap, ctoc, frame, link, picture, tag, title, zeros }
 
 // For `episode`, these change one chapter, remove none and add one.
 const new_notes = "0:00 Intro\n0:30 Ad\n1:01.5-1:00:00 Guest\n"
@@ -133,6 +133,25 @@ test "list reports a broken link after showing what's there" with scenarios {
   })
 }
 
+test "list shows the chapters of a table that also lists a missing one" with scenarios {
+  expected = """
+    ID3v2.3 tag with 1 chapter
+
+    CHAPTER  START         END           TITLE
+    a        00:00:00.000  00:00:10.000  Intro
+
+    TABLE  KIND                TITLE  ENTRIES
+    toc    top-level, ordered         a gone
+
+    """
+  body = ctoc(3, "toc", "a gone") + zeroed_chap(3, "a", 0, 10_000, title(3, "Intro"))
+  with_episode(tag(3, body) + audio(), () => {
+    listed = run_command("list ep.mp3")
+    expect (listed.exit_code, listed.stdout) == (1, expected) and listed.stderr.contains("gone")
+    expect read_file_bytes("ep.mp3") == tag(3, body) + audio()
+  })
+}
+
 // ## Add, set and remove
 
 test "add gives an MP3 its first tag" with scenarios {
@@ -197,6 +216,68 @@ test "remove turns a chapter's room into padding" with scenarios {
   with_episode(tag(major, listed + picture(major)) + audio(), () => {
     expect run_command("remove ep.mp3 c") == CommandResult { stdout: "removed chapter c\n" }
     expect read_file_bytes("ep.mp3") == tag(major, picture(major) + zeros(listed.size)) + audio()
+  })
+}
+
+// The ad has a link and a table of its own, and its ID has a space, which `ctoc` can't be given.
+fn episode_with_ad() -> List<u8> {
+  body = concat([
+    title(4, "Episode 9"),
+    ctoc(4, "top", "intro part talk"),
+    ctoc(4, "part", "my_ad", flags: 1).replace("my_ad", "my ad"),
+    zeroed_chap(4, "intro", 0, 10_000, title(4, "Intro")),
+    zeroed_chap(4, "my ad", 10_000, 20_000, title(4, "Ad") + link(4)),
+    zeroed_chap(4, "talk", 20_000, 70_000, title(4, "Talk")),
+  ])
+  tag(4, body) + audio()
+}
+
+test "edits in and around a nested table keep time order, and a chapter's link" with scenarios {
+  expected = """
+    ID3v2.4 tag with 4 chapters
+
+    CHAPTER  START         END           TITLE
+    my%20ad  00:00:10.000  00:00:20.000  Ad
+    ch4      00:00:12.000  00:00:15.000  Offer
+    talk     00:00:20.000  00:01:10.000  Talk
+    intro    00:00:30.000  00:00:40.000
+
+    TABLE  KIND                TITLE  ENTRIES
+    top    top-level, ordered         part talk intro
+    part   nested, ordered     Ads    my%20ad ch4
+
+    """
+  with_episode(episode_with_ad(), () => {
+    expect_saved("add ep.mp3 --start 12 --end 15 --table part --title Offer", "added chapter ch4")
+    expect_saved("set ep.mp3 part --title Ads", "updated part")
+    expect_saved("set ep.mp3 intro --start 30 --end 40 --title ''", "updated intro")
+    expect run_command("list ep.mp3") == CommandResult { stdout: expected }
+    expect read_file_bytes("ep.mp3") is some(after)
+      and after.contains(zeroed_chap(4, "my ad", 10_000, 20_000, title(4, "Ad") + link(4)))
+  })
+}
+
+test "remove takes an ID as it's listed, and the table that it empties goes too" with scenarios {
+  expected = """
+    ID3v2.4 tag with 2 chapters
+
+    CHAPTER  START         END           TITLE
+    intro    00:00:00.000  00:00:10.000  Intro
+    talk     00:00:20.000  00:01:10.000  Talk
+
+    TABLE  KIND                TITLE  ENTRIES
+    top    top-level, ordered         intro talk
+
+    """
+  with_episode(episode_with_ad(), () => {
+    expect_saved("remove ep.mp3 my%20ad", "removed chapter my%20ad")
+    expect run_command("list ep.mp3") == CommandResult { stdout: expected }
+  })
+}
+
+test "set refuses a 2.4 chapter whose title has a 2.3 size" with scenarios {
+  with_episode(tag(4, zeroed_chap(4, "a", 0, 10_000, title(3, "x".repeat(255)))) + audio(), () => {
+    expect_refused("set ep.mp3 a --title Hello", ["damaged"])
   })
 }
 
