@@ -30,26 +30,13 @@ pub type Shift = insert(at: u32, length: u32) | cut(at: u32, length: u32)
 // order that they're stored, so whatever was in time order is kept so. An order that somebody
 // chose is left alone.
 pub fn apply(edit outline: Outline, wanted: Edit) -> Text {
-  // No chapter is lost or changed, apart from the one that was named. An import or a shift names
-  // them all.
-  claim if succeeds {
-    every chapter in old outline.chapters {
-      is_named(wanted, chapter.id) or outline.chapters.has(chapter)
-    }
-  }
+  // The edit was made, and nothing else was lost or changed. edit_rules.stet spells that out.
+  claim if succeeds { is_made(wanted, old outline, outline) }
 
+  // This is only a step for `episodes.apply`, whose file can't be read again without it.
   claim if succeeds and (old outline).is_valid() {
     outline.is_valid() and outline.version == old outline.version
   }
-
-  claim if succeeds {
-    are_chapters_edited(wanted, old outline.chapters, outline.chapters)
-  }
-
-  claim if succeeds { are_tables_kept(wanted, old outline.tables, outline) }
-  claim if succeeds { is_listed(wanted, old outline.chapters, outline) }
-
-  claim if succeeds { is_made(wanted, old outline, outline) }
 
   starts_before = links.trace(outline)
   were_chapters_in_order = outline.chapters.map(chapter => chapter.start).is_sorted()

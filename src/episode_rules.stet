@@ -6,6 +6,13 @@ spec fn unrecognized(tag: Tag) -> List<Frame> {
   tag.frames.filter(frame => not frames.is_chap_or_ctoc(frame))
 }
 
+// The file's frames start where those of `tag` did, with its unrecognized ones unchanged and in
+// order.
+spec fn begins_with_unrecognized(file: [u8], tag: Tag) -> Bool {
+  (start, end) = (10 + tag.extended.size, tags.tag_end(file))
+  start <= end <= file.size and file[start..end].starts_with(frames.joined(unrecognized(tag)))
+}
+
 spec fn is_row_of(row: [Frame], others: [Frame], outline: Outline) -> Bool {
   outline.is_in(row) and row.filter(frame => not frames.is_chap_or_ctoc(frame)) == others
 }

@@ -14,6 +14,7 @@ import ./tags { Tag }
 // `report` is a line that says what was done.
 pub data Edited { file: List<u8>, report: Text }
 
+// The claims here are the program's promises about an edit.
 pub fn apply(file: [u8], wanted: Edit) -> Edited {
   // A player that skips the new tag finds the very same audio.
   claim if succeeds {
@@ -37,31 +38,30 @@ pub fn apply(file: [u8], wanted: Edit) -> Edited {
     }
   }
 
-  var report = ""
-  rewritten = rewrite(file, (edit outline) => report = edits.apply(edit outline, wanted))
-  Edited { file: rewritten, report }
-}
-
-pub inline fn rewrite(file: [u8], change: fn(edit Outline) fails Refusal) -> List<u8> {
-  // A player that skips the new tag finds the very same audio.
-  claim if succeeds { result[tags.tag_end(result)..] == file[tags.tag_end(file)..] }
-
-  // The tag keeps its version, and begins with its unrecognized frames, unchanged and in order.
-  claim if succeeds and result != file and tags.read(file) is some(old_tag) {
-    result[3] == file[3]
-      and result[10 + old_tag.extended.size..tags.tag_end(result)].starts_with(
-        frames.joined(unrecognized(old_tag))
-      )
+  // The claim above takes the old frames from `tag_of`, as the code does, and nothing claims that
+  // those are the ones in the file. This one starts from `tags.read`, so it isn't covered by that.
+  // It also says that the frames start where they did, after an extended header of the same size.
+  claim if succeeds and result.file != file and tags.read(file) is some(found) {
+    result.file[3] == file[3] and begins_with_unrecognized(result.file, found)
   }
 
   tag = tag_of(file)
-  before = outlines.read(tag.header.version, tag.frames)
-  _ = links.trace(before)
+  stored = outlines.read(tag.header.version, tag.frames)
+  _ = links.trace(stored)
 
-  var outline = copy before
-  change(edit outline)
-  if outline == before { file } else { with_outline(file, tag, outline) }
+  var outline = copy stored
+  report = edits.apply(edit outline, wanted)
+
+  // These tie the code's values to the claim's. Without them, the proof takes a long search.
+  prove tag == old_tag and stored == before
+  prove edits.is_made(wanted, before, outline)
+
+  if outline == stored { return Edited { file, report } }
+  Edited { file: with_outline(file, tag, outline), report }
 }
+
+// ## The steps of an edit
+// The claims from here on promise nothing more. They're only there to prove those of `apply`.
 
 // An edit of `file` can start from this tag: it's sound, and what follows it is audio.
 spec fn is_editable(tag: Tag, file: [u8]) -> Bool {
@@ -86,12 +86,12 @@ fn tag_of(file: [u8]) -> Tag {
 fn with_outline(file: [u8], tag: Tag, take outline: Outline) -> List<u8> {
   proved require tag.audio_start == tags.tag_end(file) and tag.audio_start <= file.size
   claim if succeeds { result[tags.tag_end(result)..] == file[tag.audio_start..] }
+
+  // This is for `apply`'s last claim. Unlike the one below, it holds for any tag and outline.
   claim if succeeds {
     (tag.header.flags & 0x80) == 0
       and result[3] == tag.header.version.major
-      and result[10 + tag.extended.size..tags.tag_end(result)].starts_with(
-        frames.joined(unrecognized(tag))
-      )
+      and begins_with_unrecognized(result, tag)
   }
 
   spec is_sound = is_editable(tag, file)
@@ -156,20 +156,18 @@ fn is_mpeg_audio(file: [u8]) -> Bool {
 }
 
 fn write_tag(tag: Tag, outline: Outline) -> List<u8> {
+  // The header is the old one, apart from its size.
   claim if succeeds {
-    result.size >= 10 + tag.extended.size
+    result.size == tag.size_to_hold(frames.joined(unrecognized(tag)).size + outline.stored_size())
       and tags.tag_end(result) == result.size
       and result[3] == tag.header.version.major
-      and result[10 + tag.extended.size..].starts_with(frames.joined(unrecognized(tag)))
-  }
-
-  claim if succeeds {
-    result[4] == tag.header.revision
+      and result[4] == tag.header.revision
       and result[5] == tag.header.flags
       and (tag.header.flags & 0x80) == 0
-      and result.size
-        == tag.size_to_hold(frames.joined(unrecognized(tag)).size + outline.stored_size())
   }
+
+  // This is for `apply`'s last claim. Unlike the one below, it holds for any tag and outline.
+  claim if succeeds { begins_with_unrecognized(result, tag) }
 
   spec version = tag.header.version
   spec is_sound = tag.has_valid_headers()

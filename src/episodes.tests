@@ -4,16 +4,13 @@ import ./model
 import ./samples { audio, chap, ctoc, frame, picture, tag, title, zeros }
 import ./subframes { Subframes }
 
-// Adds a chapter whose frame takes up 28 bytes.
+// Saves the file's outline with one more chapter, whose frame takes up 28 bytes. No table lists it,
+// so that nothing else grows.
 fn grown(file: [u8]) -> List<u8> {
-  rewrite(file, (edit outline) => {
-    outline.chapters.push(elements.Chapter {
-      id: id("z"),
-      start: 8,
-      end: 9,
-      subframes: Subframes(),
-    })
-  })
+  found = tag_of(file)
+  var outline = outlines.read(found.header.version, found.frames)
+  outline.chapters.push(Chapter { id: id("z"), start: 8, end: 9, subframes: Subframes() })
+  with_outline(file, found, outline)
 }
 
 test "other frames keep their bytes and their order, and the chapters follow them" {
@@ -29,7 +26,7 @@ test "other frames keep their bytes and their order, and the chapters follow the
 
 test "an edit that changes nothing leaves every byte in place" {
   file = tag(4, chap(4, "a", 0, 8) + picture(4)) + audio()
-  expect rewrite(file, (edit _outline) => {}) == file
+  expect apply(file, :set(id("a"), Changes { end: 8 })).file == file
 }
 
 test "byte offsets follow the audio when it moves" {
@@ -50,7 +47,7 @@ test "byte offsets follow the audio when it moves" {
 
 test "byte offsets follow the audio when a tag with a footer shrinks" {
   file = tag(4, chap(4, "a", 0, 8, offsets: (76, 80)) + chap(4, "b", 0, 8), flags: 0x10) + audio()
-  expect rewrite(file, (edit outline) => outline.chapters.truncate(1))
+  expect apply(file, :remove(id("b"))).file
     == tag(4, chap(4, "a", 0, 8, offsets: (48, 52)), flags: 0x10) + audio()
 }
 
@@ -78,7 +75,8 @@ test "only MPEG audio is given a first tag" {
 }
 
 test "broken links stop the edit" {
-  expect grown(tag(3, ctoc(3, "toc", "z"))) fails :damaged(
+  new = NewChapter { start: 8, end: 9, id: id("z") }
+  expect apply(tag(3, ctoc(3, "toc", "z")), :add(new)) fails :damaged(
     "table toc lists z, which isn't in the tag"
   )
 }
@@ -153,27 +151,18 @@ test "any run of edits matches the model, byte for byte" (steps: List<Step>, dra
   var file = tag(major, model_frames(major, chapters)) + sound
   for step in steps {
     if model.parse(file) is none and model.starts_with_tag(sound) {
-      expect rewrite(
-        file,
-        (edit outline) => _ = edits.apply(edit outline, step.to_edit()),
-      ) fails :another_tag(_)
+      expect apply(file, step.to_edit()) fails :another_tag(_)
     } else if model.parse(file) is none {
       // The sound starts with a whole frame or a footer, so the tag seems to have been cut short.
-      expect rewrite(
-        file,
-        (edit outline) => _ = edits.apply(edit outline, step.to_edit()),
-      ) fails :damaged(_)
+      expect apply(file, step.to_edit()) fails :damaged(_)
     } else if model_step(chapters, step) is some(next) {
       chapters = next
       body = model_frames(major, chapters)
       if body.size > room { room = body.size + 1024 }
-      file = rewrite(file, (edit outline) => _ = edits.apply(edit outline, step.to_edit()))
+      file = apply(file, step.to_edit()).file
       expect file == tag(major, body + zeros(room - body.size)) + sound
     } else {
-      expect rewrite(
-        file,
-        (edit outline) => _ = edits.apply(edit outline, step.to_edit()),
-      ) fails :bad_edit(_)
+      expect apply(file, step.to_edit()) fails :bad_edit(_)
     }
   }
 }
