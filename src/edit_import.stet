@@ -69,31 +69,6 @@ fn make_chapters(lines: [Line], chosen: [Size?], outline: Outline, taken: Set<Id
   made
 }
 
-// `made` has a chapter for each of the first `done` lines, which is the chosen one or else is new.
-spec fn is_made_so_far(
-  made: Made,
-  done: Int,
-  lines: [Line],
-  chosen: [Size?],
-  outline: Outline,
-  taken: Set<Id>,
-) -> Bool {
-  made.chapters.size == done
-    and done <= lines.size
-    and matching.is_pairing(chosen, lines, outline.chapters)
-    and (every id in made.added {
-      not taken.has(id) and any now in made.chapters { now.id == id }
-    })
-    and every at, now in made.chapters {
-      (if outline.is_valid() { now.is_valid(outline.version) })
-        and if chosen[at] is some(position) {
-          is_taken_over(lines[at], outline.chapters[position], now)
-        } else {
-          is_new(lines[at], now) and made.added.has(now.id)
-        }
-    }
-}
-
 fn taken_over(version: Version, was: Chapter, line: Line) -> Chapter {
   claim if succeeds { is_taken_over(line, was, result) }
   claim if succeeds and was.is_valid(version) { result.is_valid(version) }
@@ -101,31 +76,6 @@ fn taken_over(version: Version, was: Chapter, line: Line) -> Chapter {
   var chapter = copy was
   set_chapter(edit chapter, version, changes_for(line, was))
   chapter
-}
-
-// Brings the tables into step with the chapters. A new table's ID is none of those `taken`.
-fn update_tables(edit outline: Outline, added: [Id], removed: [Id], named: Id?, taken: Set<Id>) {
-  proved require links.has_unique_table_ids(outline)
-  proved require every chapter in outline.chapters { taken.has(chapter.id) }
-  proved require every id in added {
-    any chapter in outline.chapters { chapter.id == id }
-  }
-
-  proved require every id in removed { taken.has(id) and not outline.has_id(id) }
-  claim outline == Outline { ..old outline, tables: outline.tables }
-  claim if succeeds { are_pruned(old outline.tables, outline) }
-  claim if succeeds {
-    every id in added { lists(outline.tables, named, id) }
-  }
-
-  claim if succeeds and (old outline).is_valid() { outline.is_valid() }
-
-  // Listing comes first, so that a table whose chapters are all replaced is never seen empty.
-  if not added.is_empty() { list_added(edit outline, added, named, taken) }
-  unlist_removed(edit outline, removed)
-
-  // Saving would refuse it too, but only after following and sorting any number of entries.
-  for toc in outline.tables { _ = toc.entry_count() }
 }
 
 // A chapter that already ends before it starts may stay so, or its export couldn't be imported.
