@@ -83,6 +83,17 @@ pub spec fn Table.is_valid(self, version: Version) -> Bool {
   @subframes.is_valid(version) and is_original(version, "CTOC", @original)
 }
 
+// The chapters' positions in the order that `list` shows them: by start, and then as they're
+// stored.
+pub fn list_order(chapters: [Chapter]) -> List<Size> {
+  claim every position in result { position < chapters.size }
+  claim every position in 0..chapters.size { result.has(position) }
+
+  var positions = List.filled_by(chapters.size, position => Size(position))
+  positions.sort_by(position => chapters[position].start)
+  positions
+}
+
 pub fn Table.is_top_level(self) -> Bool { (@flags & top_level_flag) != 0 }
 
 pub fn Table.is_ordered(self) -> Bool { (@flags & ordered_flag) != 0 }

@@ -9,9 +9,9 @@ const max_aligned_size = 100
 
 pub fn format(outline: Outline) -> Text {
   count = outline.chapters.size.with_noun("chapter")
-  chapters = outline.chapters.sorted_by(chapter => chapter.start)
+  rows = elements.list_order(outline.chapters).map(at => chapter_row(outline.chapters[at]))
   "{outline.version.title} tag with {count}\n"
-    + section(["CHAPTER", "START", "END", "TITLE"], chapters.map(chapter_row))
+    + section(["CHAPTER", "START", "END", "TITLE"], rows)
     + section(["TABLE", "KIND", "TITLE", "ENTRIES"], outline.tables.map(table_row))
 }
 

@@ -30,9 +30,7 @@ pub fn pair(lines: [Line], chapters: [Chapter]) -> List<Size?> {
   claim is_pairing(result, lines, chapters)
 
   titles = chapters.map(chapter => show_notes.tidied(chapter.subframes.title))
-  listed = List
-    .filled_by(chapters.size, position => Size(position))
-    .sorted_by(position => chapters[position].start)
+  listed = elements.list_order(chapters)
   var chosen = List.filled<Size?>(lines.size, none)
   var is_taken = List.filled(chapters.size, false)
   for pass in Pass.all {

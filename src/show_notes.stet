@@ -32,12 +32,14 @@ pub fn tidied(title: Str) -> Text {
 
 // What `export` prints. Plain notes have no ends, and no fractions of a second.
 pub fn format(chapters: [Chapter], is_plain: Bool) -> Text {
-  listed = chapters.sorted_by(chapter => chapter.start)
+  listed = elements.list_order(chapters)
   var notes = ""
-  for at, chapter in listed {
+  for at, position in listed {
+    chapter = chapters[position]
+    next_start = listed.get(at + 1).map(next => chapters[next].start)
     start = if is_plain { chapter.start - chapter.start % 1000 } else { chapter.start }
     notes.add(Timestamp { ms: start }.short_text())
-    if not is_plain and listed.get(at + 1)?.start != chapter.end {
+    if not is_plain and next_start != chapter.end {
       notes.add("-{Timestamp { ms: chapter.end }.short_text()}")
     }
 
