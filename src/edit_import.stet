@@ -14,14 +14,13 @@ fn import_notes(edit outline: Outline, notes: Notes) -> Text {
     outline.is_valid() and outline.version == old outline.version
   }
 
-  chosen = matching.pair(notes.lines, outline.chapters)
-  check_lines(notes.lines, chosen, outline.chapters)
-  left = left_over(chosen, outline.chapters)
-  check_frames(left, matching.guesses(notes.lines, chosen, outline.chapters), outline.chapters)
-  removed = left.map(position => outline.chapters[position].id)
+  pairing = matching.pair(notes.lines, outline.chapters)
+  check_lines(pairing)
+  check_frames(pairing)
+  removed = pairing.left_over()
 
   var taken = ids_in(outline)
-  Made { chapters, added, changed } = take make_chapters(notes.lines, chosen, outline, taken)
+  Made { chapters, added, changed } = take make_chapters(pairing, outline.version, taken)
   taken.extend(added)
 
   spec before = outline
@@ -44,24 +43,23 @@ fn import_notes(edit outline: Outline, notes: Notes) -> Text {
 // the old ones that aren't as they were.
 data Made { chapters: List<Chapter> = [], added: List<Id> = [], changed: Int = 0 }
 
-fn make_chapters(lines: [Line], chosen: [Size?], outline: Outline, taken: Set<Id>) -> Made {
-  proved require matching.is_pairing(chosen, lines, outline.chapters)
-  proved require every at, line in lines { chosen[at] is not none or line.start <= line.end }
+fn make_chapters(pairing: Pairing, version: Version, taken: Set<Id>) -> Made {
+  proved require has_no_new_backward_line(pairing)
   claim if succeeds {
-    is_made_so_far(result, lines.size, lines, chosen, outline, taken)
+    is_made_so_far(result, pairing.lines.size, pairing, version, taken)
   }
 
   var made = Made {}, next_number = 1
-  for at, line in lines {
-    invariant is_made_so_far(made, at, lines, chosen, outline, taken)
+  for at, line in pairing.lines {
+    invariant is_made_so_far(made, at, pairing, version, taken)
 
-    if chosen[at] is some(position) {
-      was = outline.chapters[position]
-      made.chapters.push(taken_over(outline.version, was, line))
+    if pairing.chosen[at] is some(position) {
+      was = pairing.chapters[position]
+      made.chapters.push(taken_over(version, was, line))
       if changes_for(line, was) != Changes {} { made.changed += 1 }
     } else {
       id = ids.next_unused("ch", edit next_number, taken)
-      made.chapters.push(new_chapter(outline.version, id, line.start, line.end, line.title))
+      made.chapters.push(new_chapter(version, id, line.start, line.end, line.title))
       made.added.push(id)
     }
   }
@@ -79,12 +77,10 @@ fn taken_over(version: Version, was: Chapter, line: Line) -> Chapter {
 }
 
 // A chapter that already ends before it starts may stay so, or its export couldn't be imported.
-fn check_lines(lines: [Line], chosen: [Size?], chapters: [Chapter]) {
-  proved require matching.is_pairing(chosen, lines, chapters)
-  claim if succeeds {
-    every at, line in lines { chosen[at] is not none or line.start <= line.end }
-  }
+fn check_lines(pairing: Pairing) {
+  claim if succeeds { has_no_new_backward_line(pairing) }
 
+  Pairing { lines, chapters, chosen, .. } = pairing
   for at, line in lines {
     stored = chosen[at].map(position => (chapters[position].start, chapters[position].end))
     if line.end < line.start and stored != (line.start, line.end) {
@@ -93,36 +89,29 @@ fn check_lines(lines: [Line], chosen: [Size?], chapters: [Chapter]) {
   }
 }
 
-// The positions of the chapters that no line takes over.
-fn left_over(chosen: [Size?], chapters: [Chapter]) -> List<Size> {
-  claim every position in 0..chapters.size { chosen.has(position) or result.has(position) }
-  claim every position in result { position < chapters.size and not chosen.has(position) }
-
-  kept = Set.of(chosen.filter_map(position => position))
-  List
-    .filled_by(chapters.size, position => Size(position))
-    .filter(position => not kept.has(position))
-}
-
-// An unrecognized frame would be lost with a chapter that's `left` over, and might be misplaced
-// with one that's `guessed`. Fails for the first of either in `list`'s order.
-fn check_frames(left: [Size], guessed: [Size], chapters: [Chapter]) {
-  proved require every position in left + guessed { position < chapters.size }
+// An unrecognized frame would be lost with a chapter that's left over, and might be misplaced with
+// one that's guessed. Fails for the first of either in `list`'s order.
+fn check_frames(pairing: Pairing) {
   claim if succeeds {
-    every position in left + guessed { chapters[position].subframes.unrecognized().is_empty() }
+    every position, chapter in pairing.chapters {
+      pairing.fates[position] == :meant or chapter.subframes.unrecognized().is_empty()
+    }
   }
 
-  holding = (left + guessed).filter(position => chapters[position].subframes.has_unrecognized())
-  first = holding.min_by(position => (chapters[position].start, position)) else return
-  named =
-    "chapter {chapters[first].id}, which holds a picture, a link or another unrecognized frame"
-  fail Refusal.bad_edit(
-    if left.has(first) {
-      "no line takes over {named}, so give it a line, or set or remove it first"
-    } else {
-      "the notes don't settle which line is {named}, so set or remove it first"
-    }
-  )
+  for position in elements.list_order(pairing.chapters) {
+    chapter = pairing.chapters[position]
+    fate = pairing.fates[position]
+    if fate == :meant or not chapter.subframes.has_unrecognized() { continue }
+
+    named = "chapter {chapter.id}, which holds a picture, a link or another unrecognized frame"
+    fail Refusal.bad_edit(
+      if fate == :left_over {
+        "no line takes over {named}, so give it a line, or set or remove it first"
+      } else {
+        "the notes don't settle which line is {named}, so set or remove it first"
+      }
+    )
+  }
 }
 
 // Only what differs is set, so a title that's exported as the line has it stays as it's stored.

@@ -59,25 +59,29 @@ spec fn is_unlisted(before: [Table], after: [Table], removed: [Id], emptied: Set
 
 // ## Imports
 
+// Each line that becomes a new chapter has times that `add` would take.
+spec fn has_no_new_backward_line(pairing: Pairing) -> Bool {
+  every at, line in pairing.lines { pairing.chosen[at] is not none or line.start <= line.end }
+}
+
 // `made` has a chapter for each of the first `done` lines, which is the chosen one or else is new.
 spec fn is_made_so_far(
   made: Made,
   done: Int,
-  lines: [Line],
-  chosen: [Size?],
-  outline: Outline,
+  pairing: Pairing,
+  version: Version,
   taken: Set<Id>,
 ) -> Bool {
+  Pairing { lines, chapters, chosen, .. } = pairing
   made.chapters.size == done
     and done <= lines.size
-    and matching.is_pairing(chosen, lines, outline.chapters)
     and (every id in made.added {
       not taken.has(id) and any now in made.chapters { now.id == id }
     })
     and every at, now in made.chapters {
-      (if outline.is_valid() { now.is_valid(outline.version) })
+      (if (every was in chapters { was.is_valid(version) }) { now.is_valid(version) })
         and if chosen[at] is some(position) {
-          is_taken_over(lines[at], outline.chapters[position], now)
+          is_taken_over(lines[at], chapters[position], now)
         } else {
           is_new(lines[at], now) and made.added.has(now.id)
         }

@@ -4,7 +4,7 @@ part edit_chapter, edit_import, edit_shift, edit_tables, edit_order, edit_rules,
 import ./elements { Chapter, Table, no_offset }
 import ./ids { Id }
 import ./links { Starts }
-import ./matching
+import ./matching { Pairing }
 import ./outlines { Outline }
 import ./refusal { Refusal }
 import ./show_notes { Line }

@@ -5,7 +5,7 @@ import ./samples { chap, title }
 fn paired(notes: Str, stored: [(Int, Str)]) -> List<Int> {
   bytes = stored.flat_map(((start, text)) => chap(4, "c", 1000 * start, 0, title(4, text)))
   chapters = outline_in(bytes).chapters
-  pair(show_notes.parse(notes, 0), chapters).map(chosen => Int(chosen else -1))
+  pair(show_notes.parse(notes, 0), chapters).chosen.map(chosen => Int(chosen else -1))
 }
 
 test "a later line with the start and the title comes before an earlier one with the title" {
