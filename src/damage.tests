@@ -2,9 +2,9 @@
 import ./edits { Changes, Edit, NewChapter, Notes }
 import ./episodes
 import ./helpers { id }
+import ./hierarchy
 import ./ids { Id }
 import ./leading_tags
-import ./links
 import ./model
 import ./model_edits
 import ./outlines { Outline }
@@ -25,7 +25,7 @@ fn Sample.file(self) -> List<u8> {
   stored + audio()
 }
 
-// No table lists chapter c, so no broken link would show that it was hidden.
+// No table lists chapter c, so no entry would show that it was hidden.
 fn sample_frames(major: Int) -> List<u8> {
   concat([
     title(major, "E"),
@@ -41,7 +41,7 @@ fn listed(file: [u8]) -> Outline? {
   {
     found = try leading_tags.read_first(file)
     outline = outlines.read(found.header.version, found.frames)
-    _ = links.trace(outline)
+    hierarchy.check_for_damage(outline)
     outline
   } catch _ {
     none

@@ -4,7 +4,7 @@ part of edits
 
 // Returns the new chapter's ID.
 fn add(edit outline: Outline, new: NewChapter) -> Id {
-  proved require links.has_unique_ids(outline)
+  proved require hierarchy.has_unique_ids(outline)
   claim if succeeds { are_tables_kept(:add(new), old outline.tables, outline) }
   claim if succeeds { is_listed(:add(new), old outline.chapters, outline) }
   claim if succeeds {
@@ -32,7 +32,7 @@ fn new_chapter(version: Version, id: Id, start: u32, end: u32, title: Str) -> Ch
 }
 
 fn set(edit outline: Outline, id: Id, changes: Changes) {
-  proved require links.has_unique_ids(outline)
+  proved require hierarchy.has_unique_ids(outline)
   claim if succeeds {
     are_tables_kept(:set(id, changes), old outline.tables, outline)
   }
@@ -71,7 +71,7 @@ fn set_chapter(edit chapter: Chapter, version: Version, changes: Changes) {
 }
 
 fn remove(edit outline: Outline, id: Id) {
-  proved require links.has_unique_ids(outline)
+  proved require hierarchy.has_unique_ids(outline)
   claim if succeeds { are_tables_kept(:remove(id), old outline.tables, outline) }
   claim if succeeds {
     are_chapters_edited(:remove(id), old outline.chapters, outline.chapters)
@@ -94,4 +94,9 @@ fn check_times(start: u32, end: u32) {
     (from, to) = (Timestamp { ms: start }, Timestamp { ms: end })
     fail Refusal.bad_edit("the chapter would end at {to}, before it starts at {from}")
   }
+}
+
+// Names a chapter in a refusal that's there to protect one of its frames.
+fn describe_holder(chapter: Chapter) -> Text {
+  "chapter {chapter.id}, which holds a picture, a link or another unrecognized frame"
 }

@@ -3,7 +3,7 @@ part of edits
 
 // Returns a line that says how many chapters were added, changed and removed.
 fn import_notes(edit outline: Outline, notes: Notes) -> Text {
-  proved require links.has_unique_ids(outline)
+  proved require hierarchy.has_unique_ids(outline)
   claim if succeeds { are_tables_kept(:import(notes), old outline.tables, outline) }
   claim if succeeds { is_listed(:import(notes), old outline.chapters, outline) }
   claim if succeeds {
@@ -103,7 +103,7 @@ fn check_frames(pairing: Pairing) {
     fate = pairing.fates[position]
     if fate == :meant or not chapter.subframes.has_unrecognized() { continue }
 
-    named = "chapter {chapter.id}, which holds a picture, a link or another unrecognized frame"
+    named = describe_holder(chapter)
     fail Refusal.bad_edit(
       if fate == :left_over {
         "no line takes over {named}, so give it a line, or set or remove it first"
@@ -119,7 +119,7 @@ fn changes_for(line: Line, chapter: Chapter) -> Changes {
   Changes {
     start: if line.start == chapter.start { none } else { line.start },
     end: if line.end == chapter.end { none } else { line.end },
-    title: if line.title == show_notes.tidied(chapter.subframes.title) { none } else { line.title },
+    title: if line.title == show_notes.exported_title(chapter) { none } else { line.title },
   }
 }
 

@@ -18,7 +18,7 @@ fn is_in_order(toc: Table, starts: Starts) -> Bool {
 }
 
 fn restore_order(edit outline: Outline, in_order: InOrder) {
-  starts = links.trace(outline) catch _ { panic("an edit never breaks a link") }
+  starts = hierarchy.trace(outline) catch _ { panic("an edit never damages the hierarchy") }
   if in_order.chapters { outline.chapters.sort_by(chapter => chapter.start) }
   sort_entries(edit outline.tables, in_order.tables, starts)
 }

@@ -38,7 +38,7 @@ spec fn is_new(line: Line, chapter: Chapter) -> Bool {
 // The chapter was changed as by `set`. Its title stays as it was stored if that's what the line
 // says.
 spec fn is_taken_over(line: Line, was: Chapter, now: Chapter) -> Bool {
-  title = if show_notes.tidied(was.subframes.title) == line.title { none } else { some(line.title) }
+  title = if show_notes.exported_title(was) == line.title { none } else { some(line.title) }
   is_changed(Changes { start: line.start, end: line.end, title }, was, now)
 }
 

@@ -3,7 +3,7 @@ part of edits
 
 // Returns a line that says how many chapters were changed and removed.
 fn shift_chapters(edit outline: Outline, shift: Shift) -> Text {
-  proved require links.has_unique_ids(outline)
+  proved require hierarchy.has_unique_ids(outline)
   claim if succeeds { are_tables_kept(:shift(shift), old outline.tables, outline) }
   claim if succeeds { are_shifted(shift, old outline.chapters, outline.chapters) }
   claim if succeeds and (old outline).is_valid() {
@@ -32,8 +32,7 @@ fn drop_chapters(edit chapters: List<Chapter>, shift: Shift) -> List<Id> {
   for chapter in chapters {
     if is_emptied(shift, chapter) and chapter.subframes.has_unrecognized() {
       fail Refusal.bad_edit(
-        "the cut would drop chapter {chapter.id}, which holds a picture, a link or another "
-          + "unrecognized frame, so change its times or remove it first"
+        "the cut would drop {describe_holder(chapter)}, so change its times or remove it first"
       )
     }
   }

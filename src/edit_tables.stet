@@ -3,7 +3,7 @@ part of edits
 
 // Brings the tables into step with the chapters. A new table's ID is none of those `taken`.
 fn update_tables(edit outline: Outline, added: [Id], removed: [Id], named: Id?, taken: Set<Id>) {
-  proved require links.has_unique_table_ids(outline)
+  proved require hierarchy.has_unique_table_ids(outline)
   proved require every chapter in outline.chapters { taken.has(chapter.id) }
   proved require every id in added {
     any chapter in outline.chapters { chapter.id == id }
@@ -81,7 +81,7 @@ fn choose_table(tables: [Table], named: Id?) -> Size {
 // one that loses its last entry goes too. But it stays if it holds frames that we don't know, since
 // those have to survive.
 fn unlist_removed(edit outline: Outline, removed: [Id]) {
-  proved require links.has_unique_table_ids(outline)
+  proved require hierarchy.has_unique_table_ids(outline)
   proved require every id in removed { not outline.has_id(id) }
   claim outline == Outline { ..old outline, tables: outline.tables }
   claim are_pruned(old outline.tables, outline)
@@ -103,10 +103,10 @@ fn unlist_removed(edit outline: Outline, removed: [Id]) {
 
 // Takes `removed` out of every table, and then each table that this empties. Returns those tables.
 fn unlist(edit outline: Outline, removed: [Id]) -> Set<Id> {
-  proved require links.has_unique_table_ids(outline)
+  proved require hierarchy.has_unique_table_ids(outline)
   claim is_unlisted(old outline.tables, outline.tables, removed, result)
 
-  listed_by = links.parents(outline)
+  listed_by = hierarchy.parents(outline)
   var emptied = Set<Id>(), to_unlist = copy removed
   while to_unlist.pop() is some(gone) {
     for index in listed_by.get(gone) else continue {

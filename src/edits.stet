@@ -2,8 +2,8 @@
 part edit_chapter, edit_import, edit_shift, edit_tables, edit_order, edit_rules, edit_steps
 
 import ./elements { Chapter, Table, no_offset }
+import ./hierarchy { Starts }
 import ./ids { Id }
-import ./links { Starts }
 import ./matching { Pairing }
 import ./outlines { Outline }
 import ./refusal { Refusal }
@@ -37,7 +37,7 @@ pub fn apply(edit outline: Outline, wanted: Edit) -> Text {
     outline.is_valid() and outline.version == old outline.version
   }
 
-  in_order = what_is_in_order(outline, links.trace(outline))
+  in_order = what_is_in_order(outline, hierarchy.trace(outline))
   report = match wanted {
     :add(chapter) => "added chapter {add(edit outline, chapter)}"
     :set(id, changes) => {

@@ -5,8 +5,8 @@ part episode_rules
 import ./edits { Edit, Shift }
 import ./elements { Chapter, Table, no_offset }
 import ./frames { Frame }
+import ./hierarchy
 import ./leading_tags
-import ./links
 import ./outlines { Outline }
 import ./refusal { Refusal }
 import ./tags { Tag }
@@ -47,7 +47,7 @@ pub fn apply(file: [u8], wanted: Edit) -> Edited {
 
   tag = tag_of(file)
   stored = outlines.read(tag.header.version, tag.frames)
-  _ = links.trace(stored)
+  hierarchy.check_for_damage(stored)
 
   var outline = copy stored
   report = edits.apply(edit outline, wanted)
@@ -182,7 +182,7 @@ fn write_tag(tag: Tag, outline: Outline) -> List<u8> {
   }
 
   var contents = List<u8>()
-  frames.write(edit contents, tag.frames.filter(frame => not outlines.is_outline_frame(frame)))
+  frames.write(edit contents, tag.frames.filter(frame => not frames.is_outline_frame(frame)))
   var encoded = outline.to_frames()
   spec row = unrecognized(tag) + encoded
   prove if is_sound { is_row_of(row, unrecognized(tag), outline) } by {

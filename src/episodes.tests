@@ -74,7 +74,7 @@ test "only MPEG audio is given a first tag" {
   }
 }
 
-test "broken links stop the edit" {
+test "an entry that names nothing stops even the edit that would mend it" {
   new = NewChapter { start: 8, end: 9, id: id("z") }
   expect apply(tag(3, ctoc(3, "toc", "z")), :add(new)) fails :damaged(
     "table toc lists z, which isn't in the tag"

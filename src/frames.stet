@@ -113,6 +113,9 @@ pub fn too_large() -> Refusal {
 
 pub fn Frame.has_id(self, id: [u8]) -> Bool { @bytes[..4] == id }
 
+// Whether it's a chapter or a table of contents.
+pub fn is_outline_frame(frame: Frame) -> Bool { frame.has_id("CHAP") or frame.has_id("CTOC") }
+
 pub fn Frame.flags(self) -> u16 { (u16(@bytes[8]) << 8) | u16(@bytes[9]) }
 
 pub fn Frame.body(self) -> [u8] { @bytes[header_size..] }

@@ -1,7 +1,6 @@
 // The tags at the start of a file. Some taggers put a new tag in front of the old one, and nothing
 // says which a player will read. So we work on the first, and only if the others have no chapters.
 import ./frames { Frame }
-import ./outlines
 import ./refusal { Refusal }
 import ./sizes { Version }
 import ./tags { Tag }
@@ -75,7 +74,7 @@ fn check_has_no_chapters(file: [u8], at: Size) {
     fail Refusal.another_tag("it may hold chapters, but from byte {at} on, {e.message()}")
   }
 
-  if found is some(tag) and tag.frames.any(outlines.is_outline_frame) {
+  if found is some(tag) and tag.frames.any(frames.is_outline_frame) {
     fail Refusal.another_tag("the one at byte {at} has chapters or a table, which a player may use")
   }
 }

@@ -6,9 +6,9 @@ import io
 import system
 import ./edits { Edit }
 import ./episodes
+import ./hierarchy
 import ./ids { Id }
 import ./leading_tags
-import ./links
 import ./listing
 import ./outlines
 import ./refusal { Refusal }
@@ -106,20 +106,20 @@ fn list(path: Path) {
   outline = outlines.read(tag.header.version, tag.frames)
   io.with_stdout(print => print(listing.format(outline)))
 
-  // Broken links are reported after the list, which helps to make sense of them.
-  _ = links.trace(outline)
+  // This damage is reported after the list, which helps to make sense of it.
+  hierarchy.check_for_damage(outline)
 }
 
 fn export(path: Path, is_plain: Bool) {
   // Exporting never changes a file.
   claim never uses files except [files.read]
 
-  // Nothing is printed for a tag with broken links, which `list` would show and then refuse.
-  claim before io.with_stdout(_) { links.trace returned _ }
+  // Nothing is printed for a damaged hierarchy, which `list` would show and then refuse.
+  claim before io.with_stdout(_) { hierarchy.trace returned _ }
 
   tag = read_tag(path) else return
   outline = outlines.read(tag.header.version, tag.frames)
-  _ = links.trace(outline)
+  hierarchy.check_for_damage(outline)
   io.with_stdout(print => print(show_notes.format(outline.chapters, is_plain)))
 }
 

@@ -124,7 +124,7 @@ test "a title can't send controls to the terminal" with scenarios {
   })
 }
 
-test "list reports a broken link after showing what's there" with scenarios {
+test "list reports an entry that names nothing after showing what's there" with scenarios {
   with_episode(tag(3, ctoc(3, "toc", "gone")), () => {
     listed = run_command("list ep.mp3")
     expect listed.stdout.contains("toc    top-level, ordered         gone")

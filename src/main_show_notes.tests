@@ -18,7 +18,7 @@ test "export prints nothing if there are no chapters" with scenarios {
   })
 }
 
-test "export refuses a broken link before it prints anything" with scenarios {
+test "export refuses an entry that names nothing before it prints anything" with scenarios {
   with_episode(tag(3, ctoc(3, "toc", "a gone") + chap(3, "a", 0, 1)), () => {
     expect run_command("export ep.mp3")
       == refused("the tag is damaged: table toc lists gone, which isn't in the tag")

@@ -47,13 +47,13 @@ pub spec fn plainly_means(
   lines: [Line],
   chapters: [Chapter],
 ) -> Bool {
-  title = show_notes.tidied(chapter.subframes.title)
+  title = show_notes.exported_title(chapter)
   (line.start == chapter.start and line.title == title)
     or (line.start == chapter.start and line.end == chapter.end)
     or (line.title == title
       and not title.is_empty()
       and lines.count(other => other.title == title)
-        == chapters.count(other => show_notes.tidied(other.subframes.title) == title))
+        == chapters.count(other => show_notes.exported_title(other) == title))
 }
 
 // Each of the first `done` lines plainly means its chapter, unless that's marked as guessed.
@@ -70,7 +70,7 @@ pub fn pair(lines: [Line], chapters: [Chapter]) -> Pairing {
   claim result.lines == lines and result.chapters == chapters
   claim result.has_no_unmarked_guess(lines.size)
 
-  titles = chapters.map(chapter => show_notes.tidied(chapter.subframes.title))
+  titles = chapters.map(show_notes.exported_title)
   var pairing = Pairing {
     lines,
     chapters,
@@ -119,8 +119,7 @@ fn Pairing.take_over(edit self, pass: Pass, listed: [Size], titles: [Text]) {
 fn Pairing.mark_guesses(edit self, titles: [Text]) {
   proved require titles.size == @chapters.size
   claim @lines == old @lines and @chapters == old @chapters
-  spec are_exported =
-    titles == (old @chapters).map(chapter => show_notes.tidied(chapter.subframes.title))
+  spec are_exported = titles == (old @chapters).map(show_notes.exported_title)
   claim if are_exported { @has_no_unmarked_guess(@lines.size) }
 
   (in_notes, in_tag) = (tally(@lines.map(line => line.title)), tally(titles))

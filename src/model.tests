@@ -42,7 +42,7 @@ pub fn parse(file: [u8]) -> Episode? {
     }
   }
 
-  if episode.is_linked() and is_harmless(episode.audio) { episode } else { none }
+  if episode.has_sound_hierarchy() and is_harmless(episode.audio) { episode } else { none }
 }
 
 pub fn starts_with_tag(bytes: [u8]) -> Bool {
@@ -231,12 +231,13 @@ fn from_utf_16(bytes: [u8], fixed: Int?) -> Text? {
   text
 }
 
-fn Episode.is_linked(self) -> Bool {
+fn Episode.has_sound_hierarchy(self) -> Bool {
   ids = (@chapters + @tables).map(found => found.id)
   Set.of(ids).size == ids.size and ids.all(id => @start_of(id) is not none)
 }
 
-// When a chapter starts, or the earliest one under a table. It's none if a link is broken.
+// When a chapter starts, or the earliest one under a table. It's none if an entry on the way
+// names nothing, or the tables form a loop.
 pub fn Episode.start_of(self, id: [u8], depth: Int = 0) -> Int? {
   if @chapters.first_where(chapter => chapter.id == id) is some(chapter) { return chapter.times.0 }
   if depth > @tables.size { return none }

@@ -52,7 +52,7 @@ fn keep_time_order(before: Episode, edit after: Episode) {
 }
 
 fn start_of(episode: Episode, id: [u8]) -> Int {
-  episode.start_of(id) else panic("the model breaks no link")
+  episode.start_of(id) else panic("the model keeps the hierarchy sound")
 }
 
 fn free_id(episode: Episode, prefix: Str, first: Int) -> List<u8> {

@@ -99,9 +99,6 @@ pub fn read(version: Version, tag_frames: [Frame]) -> Outline {
   outline
 }
 
-// Whether `read` takes this frame into the outline.
-pub fn is_outline_frame(frame: Frame) -> Bool { frame.has_id("CHAP") or frame.has_id("CTOC") }
-
 pub fn Outline.to_frames(self) -> List<Frame> {
   claim if succeeds and @is_valid() {
     @is_in(result) and every frame in result {

@@ -19,11 +19,11 @@ fn is_control(char: Char) -> Bool { Int(char) is 0..=0x1f | 0x7f..=0x9f }
 
 pub fn has_control(text: Str) -> Bool { text.char_list().any(is_control) }
 
-// A stored title as notes give it, with spaces for its control characters and separators, and none
-// around it.
-pub fn tidied(title: Str) -> Text {
+// The chapter's title as notes give it, with spaces for its control characters and separators, and
+// none around it.
+pub fn exported_title(chapter: Chapter) -> Text {
   var spaced = ""
-  for char in title.chars {
+  for char in chapter.subframes.title.chars {
     spaced.push_char(if is_control(char) or separators.has(char) { ' ' } else { char })
   }
 
@@ -44,7 +44,7 @@ pub fn format(chapters: [Chapter], is_plain: Bool) -> Text {
     }
 
     // Reading drops one dash before a title, which mustn't be the title's own.
-    title = tidied(chapter.subframes.title)
+    title = exported_title(chapter)
     if dashes.any(dash => title.starts_with(dash)) { notes.add(" -") }
     notes.add(if title.is_empty() { "\n" } else { " {title}\n" })
   }

@@ -173,7 +173,7 @@ test "whatever is printed reads back with the same times and titles" (
   }) + chap(4, "c", 1, 1)
 
   expected = outline_in(stored).chapters.sorted_by(chapter => chapter.start).map(chapter => {
-    (Int(chapter.start), Int(chapter.end), tidied(chapter.subframes.title))
+    (Int(chapter.start), Int(chapter.end), exported_title(chapter))
   })
 
   expect parsed(exported(stored)) == expected

@@ -54,7 +54,7 @@ pub fn read(version: Version, bytes: [u8], owner: Str) -> Subframes {
   run = frames.read(version, bytes, owner)
 
   // These belong at the top of the tag. Here they'd be hidden, and be removed with their owner.
-  if run.frames.any(frame => frame.has_id("CHAP") or frame.has_id("CTOC")) {
+  if run.frames.any(frames.is_outline_frame) {
     fail Refusal.damaged("{owner} has a chapter or a table inside it, so its size may be too large")
   }
 

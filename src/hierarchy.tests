@@ -20,7 +20,7 @@ test "tables may nest to any depth" {
   expect traced(stored).of(id("t5000")) == 7
 }
 
-test "broken links are explained" {
+test "damage is explained" {
   expect traced([chap(3, "a", 0, 1), chap(3, "a", 1, 2)]) fails :damaged("the ID a is used twice")
   expect traced([chap(3, "a", 0, 1), ctoc(3, "a", "")]) fails :damaged("the ID a is used twice")
   expect traced([ctoc(3, "toc", "a")]) fails :damaged("table toc lists a, which isn't in the tag")

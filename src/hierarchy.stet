@@ -1,4 +1,4 @@
-// How the tables of contents refer to chapters and to each other.
+// The hierarchy that the tables of contents form, since an entry names a chapter or another table.
 import ./ids { Id }
 import ./outlines { Outline }
 import ./refusal { Refusal }
@@ -29,8 +29,11 @@ pub spec fn has_unique_ids(outline: Outline) -> Bool {
   }
 }
 
-// Follows every entry. Fails if an ID is used twice, an entry names nothing, or tables form a loop.
-// It works upward from the chapters without recursion, since the file decides how deep tables nest.
+// Fails if an ID is used twice, an entry names nothing, or tables form a loop.
+pub fn check_for_damage(outline: Outline) { _ = trace(outline) }
+
+// Follows every entry, and fails for the damage that's named above. It works upward from the
+// chapters without recursion, since the file decides how deep tables nest.
 pub fn trace(outline: Outline) -> Starts {
   claim if succeeds { has_unique_ids(outline) }
   claim if succeeds {
