@@ -98,7 +98,7 @@ fn check_frames(pairing: Pairing) {
     }
   }
 
-  for position in elements.list_order(pairing.chapters) {
+  for position in pairing.listed {
     chapter = pairing.chapters[position]
     fate = pairing.fates[position]
     if fate == :meant or not chapter.subframes.has_unrecognized() { continue }

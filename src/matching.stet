@@ -26,18 +26,20 @@ pub type Fate =
   | guessed    // A line takes it over, but doesn't plainly mean it.
   | meant      // A line that plainly means it takes it over.
 
-// `chosen` has an item for each line, which is the position of the chapter that it takes over, if
-// any. `fates` has one for each chapter.
+// Which lines take over which chapters. A chapter is known by its position in `chapters`.
 pub type Pairing {
   pub readonly lines: [Line],
   pub readonly chapters: [Chapter],
-  pub readonly chosen: List<Size?>,
-  pub readonly fates: List<Fate>,
+  pub readonly listed: List<Size>,   // The chapters in `list`'s order.
+  pub readonly chosen: List<Size?>,  // For each line, the chapter that it takes over, if any.
+  pub readonly fates: List<Fate>,    // One for each chapter.
 }
   claim @chosen.size == @lines.size and @fates.size == @chapters.size and every choice in @chosen {
     if choice is some(position) { position < @chapters.size }
   }
 
+  claim every position in @listed { position < @chapters.size }
+  claim every position in 0..@chapters.size { @listed.has(position) }
   claim every position, fate in @fates { (fate == :left_over) == not @chosen.has(position) }
 
 // The line and the chapter have enough in common that one is taken to stand for the other.
@@ -74,25 +76,24 @@ pub fn pair(lines: [Line], chapters: [Chapter]) -> Pairing {
   var pairing = Pairing {
     lines,
     chapters,
+    listed: elements.list_order(chapters),
     chosen: List.filled<Size?>(lines.size, none),
     fates: List.filled(chapters.size, Fate.left_over),
   }
 
-  listed = elements.list_order(chapters)
-  for pass in Pass.all { pairing.take_over(pass, listed, titles) }
+  for pass in Pass.all { pairing.take_over(pass, titles) }
   pairing.mark_guesses(titles)
   pairing
 }
 
 // Each line that has no chapter yet takes the first one in `listed` that's left over and fits.
-fn Pairing.take_over(edit self, pass: Pass, listed: [Size], titles: [Text]) {
+fn Pairing.take_over(edit self, pass: Pass, titles: [Text]) {
   proved require titles.size == @chapters.size
-  proved require every position in listed { position < @chapters.size }
   claim @lines == old @lines and @chapters == old @chapters
 
   // Each key's chapters are stacked with the first on top.
   var remaining = Map<Key, List<Size>>()
-  for position in reverse listed {
+  for position in reverse @listed {
     invariant every _, stack in remaining {
       every stacked in stack { stacked < @chapters.size }
     }
