@@ -11,7 +11,7 @@ and links, and calls them unrecognized frames.
 ## Try it
 
 Run these commands from the top of a fresh checkout. The first one builds the program, which takes a
-few minutes.
+minute or two.
 
 ```sh
 stet release -o out/chapters
@@ -73,8 +73,9 @@ it has been tried on examples and on generated files.
 - **An edit never changes your audio.** This is proved.
 - **Pictures, links and other unrecognized frames survive byte for byte,** unless they're in a
   chapter that you `remove`. This is proved.
-- **An edit makes the change that you asked for, and no other chapter is lost or changed.** This is
-  proved, but reading your notes and choosing which chapter each line takes over are only tested.
+- **An edit makes the change that you asked for, and other chapters keep their times and titles.**
+  This is proved, but reading your notes and choosing which chapter each line takes over are only
+  tested.
 - **A tag that's damaged or can't be rewritten safely is refused, and the file is left alone.** This
   is only tested, for most kinds of damage. Damage that leaves a tag well formed isn't noticed.
 - **A crash, a full disk or a second edit at the same time never leaves half a file.** This is only
@@ -248,8 +249,8 @@ These are proved too:
   unless that frame's ID is the marker of another format, such as RIFF. That `list` reads far enough
   to see it is only tested.
 - `list` and `export` write no file. An edit writes only through the library's atomic update.
-- Once an edit is saved, the program chooses 0 as its exit code. That it really exits with 0 when its
-  report can't be printed is only tested.
+- Once an edit is saved, the program chooses 0 as its exit code. That it really exits with 0 when
+  its report can't be printed is only tested.
 - In this program's own code, no input can overflow a size or a time, or read past the end of the
   data. That it never crashes on one of its own internal checks is only tested.
 
@@ -270,8 +271,8 @@ Tests check each of these, but no proof does.
 - `list` and `export` refuse the same following tags as an edit does, and harmless ones are allowed.
 - An option that's given twice is a mistake.
 - Importing what `export` printed leaves the file byte for byte as it was.
-- Show notes are read correctly, each line takes over the right chapter, new IDs are chosen as
-  NOTES.md says, and `import` and `shift` print the right counts.
+- Show notes are read correctly, each line takes over the right chapter, the right IDs are
+  chosen, and `import` and `shift` print the right counts.
 - A shift of no length, or of no chapters, leaves the file byte for byte as it was.
 - Other damage is noticed, such as an extended header or a title whose size takes in a frame. No
   checksum is checked, so damage that leaves a tag well formed isn't noticed, such as a changed
