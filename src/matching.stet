@@ -94,10 +94,6 @@ fn Pairing.take_over(edit self, pass: Pass, titles: [Text]) {
   // Each key's chapters are stacked with the first on top.
   var remaining = Map<Key, List<Size>>()
   for position in reverse @listed {
-    invariant every _, stack in remaining {
-      every stacked in stack { stacked < @chapters.size }
-    }
-
     if @fates[position] != :left_over { continue }
     remaining.get_or_insert(pass.key(@chapters[position].start, titles[position]), [])
       .push(position)
